@@ -1,0 +1,82 @@
+// The values that triples are made of, and which of them Turtle can state.
+
+pub const rdf_lang_string = "http://www.w3.org/1999/02/22-rdf-syntax-ns#langString"
+pub const xsd_string = "http://www.w3.org/2001/XMLSchema#string"
+
+pub type Term =
+  // A web identifier, in full, such as "http://example.org/book".
+  | iri(Text)
+  // An anonymous node. Any text will do as its label, and equal labels mean the same node.
+  | blank(Text)
+  | string(Text)
+  // A string and its language tag, such as "en-GB".
+  | tagged(Text, Text)
+  // A value's text and the IRI of its datatype.
+  | typed(Text, Text)
+
+pub type Problem =
+  | literal_subject
+  // A reader would resolve this IRI against a base of its own, and so get a different triple.
+  | relative_iri(Text)
+  // Turtle has no way to write one of this IRI's characters, even with an escape.
+  | forbidden_character(Text)
+  | bad_language(Text)
+  // The datatype rdf:langString is only for tagged strings, and strict readers reject it elsewhere.
+  | missing_language
+
+Problem is Shown {
+  fn text(self) -> Text {
+    match self {
+      :literal_subject => "a subject has to be an IRI or an anonymous node"
+      :relative_iri(iri) => "the IRI <{iri}> doesn't begin with a scheme, such as https:"
+      :forbidden_character(iri) => "the IRI <{iri}> has a character that must be percent-encoded"
+      :bad_language(tag) => "\"{tag}\" isn't a language tag, such as en or en-GB"
+      :missing_language => "a literal of type rdf:langString needs a language tag"
+    }
+  }
+}
+
+const scheme_characters =
+  ascii_set_where(c => c.is_letter() or c.is_digit() or c is '+' | '-' | '.')
+
+const forbidden_in_iri = ascii_set_where(c => c <= ' ' or "<>\"\{}|^`\\".has(c))
+
+// RDF defines a plain string as a literal of type xsd:string, so the two have to count as one.
+pub fn canonical(take term: Term) -> Term {
+  if term is :typed(text, datatype) and datatype == xsd_string { :string(text) } else { term }
+}
+
+pub fn Term.is_literal(self) -> Bool { self is :string(_) | :tagged(_, _) | :typed(_, _) }
+
+// Says why Turtle can't state this triple, or returns none if it can.
+pub fn triple_problem(subject: Term, predicate: Str, object: Term) -> Problem? {
+  if subject.is_literal() { return :literal_subject }
+  term_problem(subject) else iri_problem(predicate) else term_problem(object)
+}
+
+fn term_problem(term: Term) -> Problem? {
+  match term {
+    :iri(iri) => iri_problem(iri)
+    :blank(_) | :string(_) => none
+    :tagged(_, tag) => if is_language_tag(tag) { none } else { :bad_language(tag) }
+    :typed(_, datatype) if datatype == rdf_lang_string => :missing_language
+    :typed(_, datatype) => iri_problem(datatype)
+  }
+}
+
+fn iri_problem(iri: Str) -> Problem? {
+  if iri.bytes.any(c => forbidden_in_iri.has(c)) { return :forbidden_character(iri) }
+  if has_scheme(iri) { none } else { :relative_iri(iri) }
+}
+
+fn has_scheme(iri: [u8]) -> Bool {
+  iri.first() is some(first)
+    and first.is_letter()
+    and iri.get(iri.skip(0, scheme_characters)) == ':'
+}
+
+// Turtle's LANGTAG is letters, and then any number of parts such as "-GB" or "-1996".
+fn is_language_tag(tag: [u8]) -> Bool {
+  tag.cut('-').0.all(c => c.is_letter())
+    and tag.split('-').all(part => part.size > 0 and part.all(c => c.is_letter() or c.is_digit()))
+}
