@@ -1,5 +1,6 @@
 // The values that triples are made of, and which of them Turtle can state.
 
+pub const rdf_type = "http://www.w3.org/1999/02/22-rdf-syntax-ns#type"
 pub const rdf_lang_string = "http://www.w3.org/1999/02/22-rdf-syntax-ns#langString"
 pub const xsd_string = "http://www.w3.org/2001/XMLSchema#string"
 
@@ -47,6 +48,8 @@ pub fn canonical(take term: Term) -> Term {
 }
 
 pub fn Term.is_literal(self) -> Bool { self is :string(_) | :tagged(_, _) | :typed(_, _) }
+
+pub fn Term.is_iri(self, iri: Str) -> Bool { self is :iri(own) and own == iri }
 
 // Says why Turtle can't state this triple, or returns none if it can.
 pub fn triple_problem(subject: Term, predicate: Str, object: Term) -> Problem? {

@@ -2,6 +2,9 @@
 
 pub module
 
+import ./document
+import ./grouping
+import ./outline
 import ./terms { canonical, triple_problem }
 
 pub type Term = terms.Term
@@ -31,6 +34,12 @@ pub fn Graph.add(edit self, subject: Term, predicate: Str, object: Term) fails P
   predicate_number = number_of(edit @numbers, :iri(predicate))
   object_number = number_of(edit @numbers, canonical(object))
   @triples.add((subject_number, predicate_number, object_number))
+}
+
+// Returns the graph as a Turtle document. The order in which triples were added doesn't affect it.
+pub fn Graph.to_turtle(self) -> Text {
+  nodes = grouping.by_subject(@numbers, @triples)
+  document.write(nodes, outline.of_graph(nodes))
 }
 
 fn number_of(edit numbers: Map<Term, Size>, term: Term) -> Size {

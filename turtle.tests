@@ -81,3 +81,31 @@ test "a problem names what was refused" {
   expect "{Problem.forbidden_character("a:b c")}".contains("<a:b c>")
   expect "{Problem.bad_language("en_GB")}".contains("en_GB")
 }
+
+test "an empty graph is an empty document" { expect Graph.new().to_turtle() == "" }
+
+test "triples are grouped by subject and predicate, with the type first" {
+  var graph = Graph.new()
+  graph.add(:iri("a:t"), "a:p", :typed("1", "a:d"))
+  graph.add(:iri("a:s"), "a:q", :tagged("x", "en"))
+  graph.add(:iri("a:s"), "a:p", :string("y"))
+  graph.add(:iri("a:s"), terms.rdf_type, :iri("a:T"))
+  graph.add(:iri("a:s"), "a:p", :string("x"))
+  expect graph.to_turtle() == """
+    <a:s> a <a:T> ;
+      <a:p> "x", "y" ;
+      <a:q> "x"@en .
+
+    <a:t> <a:p> "1"^^<a:d> .
+
+    """
+}
+
+test "a simple label is kept, and any other is made safe" {
+  var graph = Graph.new()
+  for label in ["", "-", "a b", "b-1_", "x.0"] {
+    for predicate in ["a:p", "a:q"] { graph.add(:iri("a:s"), predicate, :blank(label)) }
+  }
+
+  expect graph.to_turtle().contains(" _:x.0, _:x.02d, _:x.0612062, _:b-1_, _:x.0782e30 ")
+}
