@@ -29,6 +29,7 @@ fn spelling(term: Term) -> Text {
     :blank(label) => "_:{safe_label(label)}"
     :string(text) => literals.quoted(text)
     :tagged(text, language) => "{literals.quoted(text)}@{language}"
+    :typed(text, datatype) if literals.can_be_bare(text, datatype) => text
     :typed(text, datatype) => "{literals.quoted(text)}^^<{datatype}>"
   }
 }

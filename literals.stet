@@ -1,5 +1,40 @@
 // Writes the text of a literal.
 
+import ./terms { xsd }
+
+const exponent_marks = ascii_set("eE")
+
+// Whether Turtle reads this text, without quotes, as a literal of this datatype. The text is never
+// tidied to make it so, since "1" and "1.0" are different literals even if their values are equal.
+pub fn can_be_bare(text: Str, datatype: Str) -> Bool {
+  name = datatype.strip_prefix(xsd) else return false
+  match name {
+    "boolean" => text == "true" or text == "false"
+    "integer" => is_integer(text)
+    "decimal" => is_decimal(text)
+    "double" => is_double(text)
+    else => false
+  }
+}
+
+fn is_integer(text: Str) -> Bool { is_digits(unsigned(text)) }
+
+fn is_decimal(text: Str) -> Bool {
+  (whole, fraction) = unsigned(text).cut('.')
+  (whole.is_empty() or is_digits(whole)) and fraction is some(part) and is_digits(part)
+}
+
+fn is_double(text: Str) -> Bool {
+  (mantissa, exponent) = text.cut_in(exponent_marks)
+  (is_integer(mantissa.trim_suffix(".")) or is_decimal(mantissa))
+    and exponent is some(part)
+    and is_integer(part)
+}
+
+fn unsigned(text: Str) -> Str { text.strip_prefix("+") else text.trim_prefix("-") }
+
+fn is_digits(text: Str) -> Bool { not text.is_empty() and text.bytes.all(c => c.is_digit()) }
+
 // Returns the text in double quotes, on one line.
 pub fn quoted(text: Str) -> Text {
   quoted_bytes(text).into_text() else panic("escapes only put ASCII in place of ASCII")

@@ -2,6 +2,7 @@
 
 pub const rdf_type = "http://www.w3.org/1999/02/22-rdf-syntax-ns#type"
 pub const rdf_lang_string = "http://www.w3.org/1999/02/22-rdf-syntax-ns#langString"
+pub const xsd = "http://www.w3.org/2001/XMLSchema#"
 pub const xsd_string = "http://www.w3.org/2001/XMLSchema#string"
 
 pub type Term =

@@ -68,3 +68,13 @@ test "different labels stay different nodes" (labels: [Text; 3]) {
     Triple { subject: :blank(label), predicate: "e:label", object: :string(label) },
   ]))
 }
+
+test "whatever looks like a number reads back with the same text and datatype" {
+  text = each("", "+", "-", "+-")
+    + each("", "0", "12")
+    + each("", ".", ".5", "..", ".5.")
+    + each("", "e", "e1", "E-1", "e1.5", "e1e1")
+
+  datatypes = ["integer", "decimal", "double", "boolean"]
+  expect_round_trip(datatypes.map(name => fact(:web, :other, :typed(text, xsd + name))))
+}
