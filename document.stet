@@ -3,15 +3,18 @@
 import codec
 import ./grouping { Node }
 import ./literals
+import ./names
 import ./outline { Token }
+import ./prefixes { Prefixes }
 import ./terms { Term }
 
 const indentation = "  "
 const label_characters = ascii_set_where(c => c.is_letter() or c.is_digit() or c is '_' | '-')
 
 pub fn write(nodes: [Node], tokens: [Token]) -> Text {
-  spellings = nodes.map(node => spelling(node.term))
-  var text = ""
+  chosen = prefixes.choose(namespace_uses(nodes, tokens))
+  spellings = nodes.map(node => spelling(node.term, chosen))
+  var text = chosen.header()
   for token in tokens {
     match token {
       :term(position) => text.add(spellings[position])
@@ -23,14 +26,39 @@ pub fn write(nodes: [Node], tokens: [Token]) -> Text {
   text
 }
 
-fn spelling(term: Term) -> Text {
+// Counts from the outline and not from the triples, since an IRI that's never spelled out, or only
+// once for many triples, doesn't make a prefix worth more.
+fn namespace_uses(nodes: [Node], tokens: [Token]) -> Map<Text, Size> {
+  var term_uses = List<Size>.filled(nodes.size, 0), uses = Map<Text, Size>()
+  for token in tokens {
+    if token is :term(position) { term_uses[position] += 1 }
+  }
+
+  for position, node in nodes {
+    iri = spelled_iri(node.term) else continue
+    (namespace, _) = names.split(iri) else continue
+    uses.get_or_insert(namespace, 0) += term_uses[position]
+  }
+
+  uses
+}
+
+fn spelled_iri(term: Term) -> Str? {
   match term {
-    :iri(iri) => "<{iri}>"
+    :iri(iri) => iri
+    :typed(text, datatype) => if literals.can_be_bare(text, datatype) { none } else { datatype }
+    :blank(_) | :string(_) | :tagged(_, _) => none
+  }
+}
+
+fn spelling(term: Term, chosen: Prefixes) -> Text {
+  match term {
+    :iri(iri) => chosen.spelling(iri)
     :blank(label) => "_:{safe_label(label)}"
     :string(text) => literals.quoted(text)
     :tagged(text, language) => "{literals.quoted(text)}@{language}"
     :typed(text, datatype) if literals.can_be_bare(text, datatype) => text
-    :typed(text, datatype) => "{literals.quoted(text)}^^<{datatype}>"
+    :typed(text, datatype) => "{literals.quoted(text)}^^{chosen.spelling(datatype)}"
   }
 }
 

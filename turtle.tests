@@ -109,3 +109,30 @@ test "a simple label is kept, and any other is made safe" {
 
   expect graph.to_turtle().contains(" _:x.0, _:x.02d, _:x.0612062, _:b-1_, _:x.0782e30 ")
 }
+
+test "a prefix is declared from the use at which it starts to save space" {
+  var graph = Graph.new()
+  graph.add(:iri("http://example.org/a"), "a:p", :iri("http://example.org/b"))
+  expect graph.to_turtle() == "<http://example.org/a> <a:p> <http://example.org/b> .\n"
+
+  graph.add(:iri("http://example.org/a"), "a:p", :iri("http://example.org/c"))
+  expect not graph.to_turtle().contains("@prefix")
+
+  graph.add(:iri("http://example.org/a"), "a:p", :typed("1", "http://example.org/d"))
+  expect graph.to_turtle() == """
+    @prefix example: <http://example.org/> .
+
+    example:a <a:p> example:b, example:c, "1"^^example:d .
+
+    """
+}
+
+test "an IRI that isn't spelled out earns no prefix" {
+  var graph = Graph.new()
+  for n in 0..9 {
+    graph.add(:iri("a:{n}"), terms.rdf_type, :iri("a:T"))
+    graph.add(:iri("a:s"), name, :typed("{n}", terms.xsd + "integer"))
+  }
+
+  expect not graph.to_turtle().contains("@prefix")
+}

@@ -13,6 +13,15 @@ pub fn expect_round_trip(triples: [Triple]) {
   text = graph_of(triples).to_turtle()
   expect states_exactly(text, triples)
   expect graph_of(triples.reversed()).to_turtle() == text
+  expect every_prefix_saves_space(text)
+}
+
+fn every_prefix_saves_space(text: Str) -> Bool {
+  document = reader.read(text)
+  document.namespaces.all(
+    (name, namespace) => document.savings.get(name) is some(saved)
+      and saved > "@prefix {name}: <{namespace}> .\n\n".size
+  )
 }
 
 // Whether the document states each distinct triple once and nothing else, under some one-to-one

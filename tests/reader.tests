@@ -13,6 +13,8 @@ pub data Document {
   // Each triple that's stated, as often as it's stated.
   triples: List<Triple> = [],
   namespaces: Map<Text, Text> = Map(),
+  // How many bytes longer the names with each prefix would be in full.
+  savings: Map<Text, Int> = Map(),
   // The nodes in brackets and the cells of lists get the labels "#1", "#2" and so on.
   unlabeled_count: Int = 0,
 }
@@ -40,7 +42,8 @@ fn Document.directive(edit self, edit input: Scanner) {
   _ = input.skip_to_token()
   name = name_part(edit input, is_base_char, is_name_char)
   if not input.eat(":") or @namespaces.has(name) { fail input.error("expected a new prefix") }
-  @namespaces[name] = @iri(edit input)
+  namespace = @iri(edit input)
+  @namespaces[name] = namespace
 }
 
 fn Document.statement(edit self, edit input: Scanner) {
@@ -114,7 +117,7 @@ fn Document.collection(edit self, edit input: Scanner) -> Term {
   rest
 }
 
-fn Document.iri(self, edit input: Scanner) -> Text {
+fn Document.iri(edit self, edit input: Scanner) -> Text {
   if input.eat_token("<") {
     iri = input.eat_chars_while(c => c > ' ' and not "<>\"\{}|^`\\".char_list().has(c))
     if not input.eat(">") { fail input.error("expected >") }
@@ -131,6 +134,7 @@ fn Document.iri(self, edit input: Scanner) -> Text {
   )
 
   if has_stray_percent(local) { fail input.error("expected two hex digits after %") }
+  @savings.get_or_insert(prefix, 0) += "<{namespace}{local}>".size - "{prefix}:{local}".size
   namespace + local
 }
 

@@ -78,3 +78,39 @@ test "whatever looks like a number reads back with the same text and datatype" {
   datatypes = ["integer", "decimal", "double", "boolean"]
   expect_round_trip(datatypes.map(name => fact(:web, :other, :typed(text, xsd + name))))
 }
+
+// Uses the IRI in every position, and often enough that a prefix would pay.
+fn heavy_use(iri: Str) -> List<Triple> {
+  objects: List<Term> = [:iri(iri), :typed("a", iri), :typed("b", iri), :typed("c", iri)]
+  objects.map(object => Triple { subject: :iri(iri), predicate: iri, object })
+}
+
+test "an IRI reads back the same, whatever character is in its local name" {
+  // These are the first and last characters of each range in the grammar, and their neighbors.
+  edges = [
+    0xb7, 0xc0, 0xd7, 0xf7, 0x300, 0x370, 0x37e, 0x2000, 0x200c, 0x200e, 0x203f, 0x2041, 0x2070,
+    0x2190, 0x2c00, 0x2ff0, 0x3001, 0xd7fe, 0xf900, 0xfdd0, 0xfdf0, 0xfffe, 0x10000, 0xf0000,
+  ]
+  codes = List.filled_by(0x5f, i => 0x21 + i) + edges.flat_map(edge => [edge - 1, edge, edge + 1])
+  for code in codes {
+    c = Char.of(u32(code)) else panic("no surrogate is listed")
+    if "<>\"\{}|^`\\".char_list().has(c) { continue }
+    for local in ["{c}", "{c}a", "a{c}", "a{c}b", "a{c}41"] {
+      expect_round_trip(heavy_use("http://example.org/things/{local}"))
+    }
+  }
+}
+
+type Word = book | books | rdf | myrdf | schema | base | ns | x
+
+test "namespaces that want the same name stay apart" (paths: [(Bool, Word, u8); 6]) {
+  iris = paths.map(
+    ((
+      is_first_host,
+      word,
+      number,
+    )) => "http://{if is_first_host { "schema.org" } else { "b.example" }}/{word.name}{number % 3}/item"
+  )
+
+  expect_round_trip((iris + ["http://schema.org/a", "https://schema.org/a"]).flat_map(heavy_use))
+}

@@ -1,0 +1,47 @@
+// Turtle's grammar for the part of a prefixed name that follows the colon.
+
+// Splits an IRI into a namespace and a local name, or returns none if it's best written in full.
+// Turtle can escape more in a local name, but `ex:a\(b\)` is harder to read than the IRI.
+pub fn split(iri: Str) -> (Str, Str)? {
+  last = try iri.bytes.find_last_where(c => c is '#' | '/' | ':')
+  (namespace, local) = (iri[..last + 1], iri[last + 1..])
+
+  // A host's name or port isn't a local name.
+  ends_in_host =
+    namespace.cut_text("://").1 is some(rest) and not rest.has('/') and not rest.has('#')
+  if ends_in_host or not is_local_name(local) { none } else { (namespace, local) }
+}
+
+// PN_LOCAL, apart from its colons and backslashes.
+fn is_local_name(local: Str) -> Bool {
+  if local.is_empty() or local.ends_with(".") { return false }
+
+  var rest = local, is_first = true
+  while rest.next_char() is some(c) {
+    is_allowed = if c == '%' {
+      rest.size >= 2 and rest.bytes[..2].all(digit => digit.to_digit(16) is not none)
+    } else {
+      may_start(c) or (not is_first and may_only_follow(c))
+    }
+
+    if not is_allowed { return false }
+    is_first = false
+  }
+
+  true
+}
+
+table may_start(c: Char) -> Bool {
+  'a'..='z' or 'A'..='Z' or '0'..='9' or '_' => true
+  '\u{c0}'..='\u{d6}' or '\u{d8}'..='\u{f6}' or '\u{f8}'..='\u{2ff}' => true
+  '\u{370}'..='\u{37d}' or '\u{37f}'..='\u{1fff}' => true
+  '\u{200c}'..='\u{200d}' or '\u{2070}'..='\u{218f}' => true
+  '\u{2c00}'..='\u{2fef}' or '\u{3001}'..='\u{d7ff}' => true
+  '\u{f900}'..='\u{fdcf}' or '\u{fdf0}'..='\u{fffd}' => true
+  '\u{10000}'..='\u{effff}'                  => true
+  else                                       => false
+}
+
+fn may_only_follow(c: Char) -> Bool {
+  c is '-' | '.' | '\u{b7}' | '\u{300}'..='\u{36f}' | '\u{203f}'..='\u{2040}'
+}
