@@ -1,6 +1,9 @@
 // The values that triples are made of, and which of them Turtle can state.
 
 pub const rdf_type = "http://www.w3.org/1999/02/22-rdf-syntax-ns#type"
+pub const rdf_first = "http://www.w3.org/1999/02/22-rdf-syntax-ns#first"
+pub const rdf_rest = "http://www.w3.org/1999/02/22-rdf-syntax-ns#rest"
+pub const rdf_nil = "http://www.w3.org/1999/02/22-rdf-syntax-ns#nil"
 pub const rdf_lang_string = "http://www.w3.org/1999/02/22-rdf-syntax-ns#langString"
 pub const xsd = "http://www.w3.org/2001/XMLSchema#"
 pub const xsd_string = "http://www.w3.org/2001/XMLSchema#string"

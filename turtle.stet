@@ -4,11 +4,13 @@ pub module
 
 import ./document
 import ./grouping
+import ./nesting
 import ./outline
 import ./terms { canonical, triple_problem }
 
 pub type Term = terms.Term
 pub type Problem = terms.Problem
+pub type Depth = nesting.Depth
 
 // A set of triples. Each distinct term is stored once, and a triple holds its terms' numbers.
 pub type Graph { numbers: Map<Term, Size>, triples: Set<(Size, Size, Size)> }
@@ -37,9 +39,13 @@ pub fn Graph.add(edit self, subject: Term, predicate: Str, object: Term) fails P
 }
 
 // Returns the graph as a Turtle document. The order in which triples were added doesn't affect it.
-pub fn Graph.to_turtle(self) -> Text {
+//
+// A node that would be inside more than `depth_limit` brackets or lists gets a label and a
+// statement of its own. Otherwise a long chain would be indented without end, and would overflow a
+// reader's stack.
+pub fn Graph.to_turtle(self, depth_limit: Depth = 32) -> Text {
   nodes = grouping.by_subject(@numbers, @triples)
-  document.write(nodes, outline.of_graph(nodes))
+  document.write(nodes, outline.of_graph(nodes, nesting.plan(nodes, depth_limit)))
 }
 
 fn number_of(edit numbers: Map<Term, Size>, term: Term) -> Size {

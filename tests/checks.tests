@@ -1,6 +1,6 @@
 // What the tests expect of every document, using only the package's public calls and the reader.
 
-import turtle { Graph, Term }
+import turtle { Depth, Graph, Term }
 import ./reader { Triple, xsd }
 
 pub fn graph_of(triples: [Triple]) -> Graph {
@@ -9,10 +9,10 @@ pub fn graph_of(triples: [Triple]) -> Graph {
   graph
 }
 
-pub fn expect_round_trip(triples: [Triple]) {
-  text = graph_of(triples).to_turtle()
+pub fn expect_round_trip(triples: [Triple], depth_limit: Depth = 32) {
+  text = graph_of(triples).to_turtle(depth_limit)
   expect states_exactly(text, triples)
-  expect graph_of(triples.reversed()).to_turtle() == text
+  expect graph_of(triples.reversed()).to_turtle(depth_limit) == text
   expect every_prefix_saves_space(text)
 }
 

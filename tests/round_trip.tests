@@ -37,7 +37,29 @@ fn triples_of(step: Step) -> List<Triple> {
 }
 
 test "a graph of any shape reads back the same" (steps: Steps) {
-  expect_round_trip(steps.flat_map(triples_of))
+  for depth_limit in [0, 1, 2, 32] { expect_round_trip(steps.flat_map(triples_of), depth_limit) }
+}
+
+// Random triples seldom form a whole list, so this starts with one and damages it.
+test "a list reads back the same, whichever triple is added to it or swapped in" {
+  chain = [
+    Step.link(:web, :other, :a),
+    :cell(:a, :d, :b),
+    :cell(:b, :nil, :c),
+    :cell(:c, :web, :nil),
+  ]
+  whole = chain.flat_map(triples_of)
+  for subject in Name.all {
+    for property in Property.all {
+      for object in Name.all {
+        extra = fact(subject, property, node(object))
+        expect_round_trip(whole + [extra])
+        for lost in 0..whole.size {
+          expect_round_trip(whole[..lost] + whole[lost + 1..] + [extra])
+        }
+      }
+    }
+  }
 }
 
 test "any text reads back the same" (text: Text) {
