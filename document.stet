@@ -8,22 +8,51 @@ import ./outline { Token }
 import ./prefixes { Prefixes }
 import ./terms { Term }
 
+const line_width = 100
 const indentation = "  "
 const label_characters = ascii_set_where(c => c.is_letter() or c.is_digit() or c is '_' | '-')
 
 pub fn write(nodes: [Node], tokens: [Token]) -> Text {
   chosen = prefixes.choose(namespace_uses(nodes, tokens))
   spellings = nodes.map(node => spelling(node.term, chosen))
-  var text = chosen.header()
-  for token in tokens {
+  var text = chosen.header(), column = 0
+  for index, token in tokens {
     match token {
-      :term(position) => text.add(spellings[position])
-      :mark(mark) => text.add(mark)
-      :line(indent) => text.add("\n{indentation.repeat(indent)}")
+      :gap(_) if column + 1 + unbroken_width(tokens[index + 1..], spellings) <= line_width => {
+        text.push(' ')
+        column += 1
+      }
+      :line(indent) | :gap(indent) => {
+        text.push('\n')
+        for _ in 0..indent { text.add(indentation) }
+        column = indent * indentation.size
+      }
+      :term(position) => {
+        text.add(spellings[position])
+        column += spellings[position].char_count()
+      }
+      :mark(mark) => {
+        text.add(mark)
+        column += mark.size
+      }
     }
   }
 
   text
+}
+
+// Returns the number of characters up to the next place where a line can end.
+fn unbroken_width(tokens: [Token], spellings: [Text]) -> Int {
+  var width = 0
+  for token in tokens {
+    match token {
+      :term(position) => width += spellings[position].char_count()
+      :mark(mark) => width += mark.size
+      :line(_) | :gap(_) => break
+    }
+  }
+
+  width
 }
 
 // Counts from the outline and not from the triples, since an IRI that's never spelled out, or only

@@ -12,6 +12,8 @@ pub type Token =
   | mark(Str)
   // A new line, indented by this many levels.
   | line(Size)
+  // A space, or such a line if what follows wouldn't fit on this one.
+  | gap(Size)
 
 type Outline { nodes: [Node], layout: read Layout, tokens: List<Token> = [] }
 
@@ -49,7 +51,12 @@ fn Outline.add_facts(edit self, subject: Size, indent: Size) {
     )
 
     for index, fact in run {
-      @tokens.push(:mark(if index == 0 { " " } else { ", " }))
+      if index == 0 {
+        @tokens.push(:mark(" "))
+      } else {
+        @tokens.extend([:mark(","), :gap(indent + 1)])
+      }
+
       @add_object(fact.object, indent)
     }
   }
@@ -72,7 +79,7 @@ fn Outline.add_list(edit self, items: [Size], indent: Size) {
   is_flat = not items.any(item => @is_nested(item))
   @tokens.push(:mark("("))
   for item in items {
-    @tokens.push(if is_flat { :mark(" ") } else { :line(indent + 1) })
+    @tokens.push(if is_flat { :gap(indent + 1) } else { :line(indent + 1) })
     @add_object(item, indent + 1)
   }
 

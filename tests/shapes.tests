@@ -2,7 +2,7 @@
 
 import turtle { Depth, Term }
 import ./checks { graph_of, states_exactly }
-import ./reader { Triple, rdf }
+import ./reader { Triple, rdf, xsd }
 
 // Writes triples such as "s p _a", where a name that begins with _ is an anonymous node. The result
 // has its IRIs cut down to those names again.
@@ -136,4 +136,29 @@ test "a list with a nested item has a line for each" {
         ) .
 
       """
+}
+
+test "a run of objects moves to a new line rather than pass 100 characters" {
+  for (size, separator) in [(78, " "), (79, "\n    ")] {
+    long = "é".repeat(size)
+    objects: List<Term> = [:string("a"), :string(long)]
+    graph =
+      graph_of(objects.map(object => Triple { subject: :iri("e:s"), predicate: "e:pp", object }))
+    expect graph.to_turtle() == "<e:s> <e:pp> \"a\",{separator}\"{long}\" .\n"
+  }
+}
+
+test "a long list fills its lines" {
+  var graph = graph_of([Triple { subject: term("s"), predicate: iri("p"), object: term("_1000") }])
+  for n in 1000..1040 {
+    graph.add(term("_{n}"), iri("first"), :typed("{n}", xsd + "integer"))
+    graph.add(term("_{n}"), iri("rest"), term(if n < 1039 { "_{n + 1}" } else { "nil" }))
+  }
+
+  expect graph.to_turtle() == """
+    <e:s> <e:p> ( 1000 1001 1002 1003 1004 1005 1006 1007 1008 1009 1010 1011 1012 1013 1014 1015 1016
+        1017 1018 1019 1020 1021 1022 1023 1024 1025 1026 1027 1028 1029 1030 1031 1032 1033 1034 1035
+        1036 1037 1038 1039 ) .
+
+    """
 }
