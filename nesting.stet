@@ -16,6 +16,16 @@ pub data Layout {
 }
 
 pub fn plan(nodes: [Node], depth_limit: Depth) -> Layout {
+  claim result.parents.size == nodes.size
+  claim every child, parent in result.parents {
+    if parent is some(subject) {
+      is_referenced_once(nodes, child) and refers_to(nodes, subject, child)
+    }
+  }
+
+  claim has_no_cycle(result.parents)
+  claim lists.are_sound(nodes, result.parents, result.is_in_list)
+
   var candidates = sole_referrers(nodes)
   cut_cycles(nodes, edit candidates)
   parents = nest_from_top(nodes, candidates, depth_limit)
@@ -24,9 +34,27 @@ pub fn plan(nodes: [Node], depth_limit: Depth) -> Layout {
 
 // For each anonymous node that's the object of exactly one triple, returns that triple's subject.
 fn sole_referrers(nodes: [Node]) -> List<Size?> {
+  claim result.size == nodes.size
+  claim every position, referrer in result {
+    (referrer is not none) == is_referenced_once(nodes, position)
+  }
+
   var referrers = List<Size?>.filled(nodes.size, none), is_seen = List.filled(nodes.size, false)
   for subject, node in nodes {
-    for fact in node.facts {
+    invariant every n in 0..nodes.size {
+      is_seen[n] == (references(nodes[..subject], n) > 0)
+        and (referrers[n] is not none)
+          == (nodes[n].term is :blank(_) and references(nodes[..subject], n) == 1)
+    }
+
+    for index, fact in node.facts {
+      invariant every n in 0..nodes.size {
+        so_far =
+          references(nodes[..subject], n) + node.facts[..index].count(each => each.object == n)
+        is_seen[n] == (so_far > 0)
+          and (referrers[n] is not none) == (nodes[n].term is :blank(_) and so_far == 1)
+      }
+
       is_sole = not is_seen[fact.object] and nodes[fact.object].term is :blank(_)
       referrers[fact.object] = if is_sole { subject } else { none }
       is_seen[fact.object] = true
@@ -38,6 +66,9 @@ fn sole_referrers(nodes: [Node]) -> List<Size?> {
 
 // Moves one node of each cycle to the top level, where the others can nest inside it.
 fn cut_cycles(nodes: [Node], edit parents: List<Size?>) {
+  claim parents.size == (old parents).size
+  claim every position, parent in parents { parent is none or parent == (old parents)[position] }
+
   // A walk up the parents that comes back to a node of its own has found a cycle.
   var walks = List<Size?>.filled(parents.size, none)
   for start in 0..parents.size {
@@ -66,6 +97,16 @@ fn best_to_label(nodes: [Node], parents: [Size?], start: Size) -> Size {
 // Works down from the top level, and nests each candidate unless it would be too deep. One that
 // would be goes to the top level, and its own candidates nest inside it there.
 fn nest_from_top(nodes: [Node], candidates: [Size?], depth_limit: Depth) -> List<Size?> {
+  require candidates.size == nodes.size
+  claim result.size == nodes.size
+  claim every child, parent in result {
+    if parent is some(subject) {
+      candidates[child] is not none and refers_to(nodes, subject, child)
+    }
+  }
+
+  claim has_no_cycle(result)
+
   may_be_in_list = lists.find(nodes, candidates)
   var parents = List<Size?>.filled(nodes.size, none)
   var is_placed = candidates.map(candidate => candidate is none), pending = List<(Size, Depth)>()
@@ -73,8 +114,34 @@ fn nest_from_top(nodes: [Node], candidates: [Size?], depth_limit: Depth) -> List
     if is_placed[position] { pending.push((position, 0)) }
   }
 
+  spec var levels = nodes.map(_ => 0)
   while pending.pop() is some((parent, parent_depth)) {
+    invariant levels.size == nodes.size and rises(parents, levels)
+    invariant every entry in pending { entry.0 < nodes.size and is_placed[entry.0] }
+    invariant every n in 0..nodes.size { is_placed[n] or candidates[n] is not none }
+    invariant every n in 0..nodes.size {
+      if parents[n] is some(above) {
+        candidates[n] is not none
+          and refers_to(nodes, above, n)
+          and is_placed[n]
+          and is_placed[above]
+      }
+    }
+
     for fact in nodes[parent].facts {
+      invariant is_placed[parent]
+      invariant levels.size == nodes.size and rises(parents, levels)
+      invariant every entry in pending { entry.0 < nodes.size and is_placed[entry.0] }
+      invariant every n in 0..nodes.size { is_placed[n] or candidates[n] is not none }
+      invariant every n in 0..nodes.size {
+        if parents[n] is some(above) {
+          candidates[n] is not none
+            and refers_to(nodes, above, n)
+            and is_placed[n]
+            and is_placed[above]
+        }
+      }
+
       child = fact.object
       if is_placed[child] { continue }
       is_placed[child] = true
@@ -86,6 +153,7 @@ fn nest_from_top(nodes: [Node], candidates: [Size?], depth_limit: Depth) -> List
       depth = if continues_list { parent_depth } else { parent_depth + 1 }
       if depth <= depth_limit {
         parents[child] = parent
+        spec levels = levels.with_item_at(child, levels[parent] + 1)
         pending.push((child, depth))
       } else {
         pending.push((child, 0))
@@ -93,5 +161,33 @@ fn nest_from_top(nodes: [Node], candidates: [Size?], depth_limit: Depth) -> List
     }
   }
 
+  prove rises(parents, Levels { of: levels }.of)
   parents
+}
+
+// The number of triples whose object is the node at this position.
+pub spec fn references(nodes: [Node], position: Int) -> Int {
+  nodes.sum(node => node.facts.count(fact => fact.object == position))
+}
+
+pub spec fn is_referenced_once(nodes: [Node], position: Int) -> Bool {
+  nodes.get(position) is some(node) and node.term is :blank(_) and references(nodes, position) == 1
+}
+
+pub spec fn refers_to(nodes: [Node], subject: Int, object: Int) -> Bool {
+  nodes.get(subject) is some(node) and any fact in node.facts { fact.object == object }
+}
+
+pub spec data Levels { of: List<Int> }
+
+// If each node can be given a higher level than its parent, then none is inside itself, and going
+// from parent to parent always leads to a node that stands at the top level.
+pub spec fn has_no_cycle(parents: [Size?]) -> Bool {
+  any levels: Levels { rises(parents, levels.of) }
+}
+
+pub spec fn rises(parents: [Size?], levels: [Int]) -> Bool {
+  levels.size == parents.size and every child, parent in parents {
+    if parent is some(above) { above < levels.size and levels[above] < levels[child] }
+  }
 }

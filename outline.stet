@@ -42,6 +42,7 @@ fn Outline.add_statement(edit self, subject: Size, needs_no_label: Bool) {
 }
 
 // Each predicate after the first starts a new line, and is followed by all of its objects.
+// allow(may-not-terminate): A layout has no cycle, and nests no deeper than its depth limit.
 fn Outline.add_facts(edit self, subject: Size, indent: Size) {
   for run_index, run in @nodes[subject].facts.chunks_by(fact => fact.predicate) {
     if run_index > 0 { @tokens.extend([:mark(" ;"), :line(indent)]) }
