@@ -1,5 +1,7 @@
 // Writes the text of a literal.
 
+part string_proofs
+
 import ./terms { xsd }
 
 const exponent_marks = ascii_set("eE")
@@ -37,12 +39,18 @@ fn is_digits(text: Str) -> Bool { not text.is_empty() and text.bytes.all(c => c.
 
 // Returns the text in double quotes, on one line.
 pub fn quoted(text: Str) -> Text {
+  claim result.bytes == ['"'] + text.bytes.flat_map(escaped) + ['"']
+
   quoted_bytes(text).into_text() else panic("escapes only put ASCII in place of ASCII")
 }
 
 fn quoted_bytes(text: [u8]) -> List<u8> {
+  claim result == ['"'] + text.flat_map(escaped) + ['"']
+
   var out: List<u8> = ['"']
-  for byte in text {
+  for at, byte in text {
+    invariant out == ['"'] + text[..at].flat_map(escaped)
+
     if escape_letter(byte) is some(letter) {
       out.extend(['\\', letter])
     } else if byte < 0x20 or byte == 0x7f {
@@ -70,4 +78,15 @@ fn hex_digit(value: u8) -> u8 {
   require value < 16
 
   if value < 10 { '0' + value } else { 'A' + (value - 10) }
+}
+
+pub spec fn escaped(byte: u8) -> [u8] {
+  match byte {
+    '"' | '\\' => ['\\', byte]
+    '\n' => ['\\', 'n']
+    '\r' => ['\\', 'r']
+    '\t' => ['\\', 't']
+    0..=0x1f | 0x7f => ['\\', 'u', '0', '0', hex_digit(byte / 16), hex_digit(byte % 16)]
+    else => [byte]
+  }
 }

@@ -57,6 +57,11 @@ pub fn Term.is_iri(self, iri: Str) -> Bool { self is :iri(own) and own == iri }
 
 // Says why Turtle can't state this triple, or returns none if it can.
 pub fn triple_problem(subject: Term, predicate: Str, object: Term) -> Problem? {
+  // No IRI or tag that's accepted can end its token early, and so begin a statement of its own.
+  claim if result is none {
+    is_contained(subject) and fits_in_brackets(predicate) and is_contained(object)
+  }
+
   if subject.is_literal() { return :literal_subject }
   term_problem(subject) else iri_problem(predicate) else term_problem(object)
 }
@@ -84,6 +89,22 @@ fn has_scheme(iri: [u8]) -> Bool {
 
 // Turtle's LANGTAG is letters, and then any number of parts such as "-GB" or "-1996".
 fn is_language_tag(tag: [u8]) -> Bool {
-  tag.cut('-').0.all(c => c.is_letter())
-    and tag.split('-').all(part => part.size > 0 and part.all(c => c.is_letter() or c.is_digit()))
+  tag.all(c => c.is_letter() or c.is_digit() or c == '-')
+    and tag.cut('-').0.all(c => c.is_letter())
+    and tag.split('-').all(part => not part.is_empty())
+}
+
+pub spec fn is_contained(term: Term) -> Bool {
+  match term {
+    :iri(iri) | :typed(_, iri) => fits_in_brackets(iri)
+    :tagged(_, tag) => every c in tag.bytes { c is 'a'..='z' | 'A'..='Z' | '0'..='9' | '-' }
+    :blank(_) | :string(_) => true
+  }
+}
+
+// Turtle's IRIREF, without escapes.
+pub spec fn fits_in_brackets(iri: [u8]) -> Bool {
+  every c in iri {
+    c is not 0..=0x20 | '<' | '>' | '"' | '{' | '}' | '|' | '^' | '`' | '\\'
+  }
 }

@@ -14,8 +14,19 @@ pub type Depth = nesting.Depth
 
 // A set of triples. Each distinct term is stored once, and a triple holds its terms' numbers.
 pub type Graph { numbers: Map<Term, Size>, triples: Set<(Size, Size, Size)> }
+  claim every term, number in @numbers { @numbers.position(term) == number }
+  claim every triple in @triples {
+    triple.0 < @numbers.size and triple.1 < @numbers.size and triple.2 < @numbers.size
+  }
 
-pub fn Graph.new() -> Graph { Graph { numbers: Map(), triples: Set() } }
+pub fn Graph.new() -> Graph {
+  claim result.size() == 0
+  claim every subject: Term, predicate: Text, object: Term {
+    not result.has(subject, predicate, object)
+  }
+
+  Graph { numbers: Map(), triples: Set() }
+}
 
 // Returns the number of distinct triples.
 pub fn Graph.size(self) -> Size { @triples.size }
@@ -30,6 +41,20 @@ pub fn Graph.has(self, subject: Term, predicate: Str, object: Term) -> Bool {
 // Adds a triple, unless the graph has it already. The predicate is an IRI. If Turtle can't state
 // the triple, this fails and changes nothing.
 pub fn Graph.add(edit self, subject: Term, predicate: Str, object: Term) fails Problem {
+  claim fails == (triple_problem(subject, predicate, object) is not none)
+  claim if fails { identical(self, old self) }
+  claim if succeeds {
+    @size() == (old self).size() + Int(not (old self).has(subject, predicate, object))
+  }
+
+  // The graph gains this triple and no other, and loses none.
+  claim if succeeds {
+    every s: Term, p: Text, o: Term {
+      is_added = s == subject and p == predicate and canonical(o) == canonical(object)
+      @has(s, p, o) == (is_added or (old self).has(s, p, o))
+    }
+  }
+
   if triple_problem(subject, predicate, object) is some(problem) { fail problem }
 
   subject_number = number_of(edit @numbers, subject)

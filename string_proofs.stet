@@ -1,0 +1,68 @@
+// Proves that a quoted string reads back as the text that it was made from.
+
+part of literals
+
+spec data Reading { text: List<u8>, after: List<u8> }
+
+// Reads Turtle's STRING_LITERAL_QUOTE from just after its opening quote. It's written from the
+// grammar, and rejects the escapes that it doesn't need to know.
+spec fn read_string(input: [u8]) -> Reading? {
+  decreases input.size
+
+  if input.first() == '"' { return Reading { text: [], after: input[1..] } }
+  (byte, size) = try read_byte(input)
+  rest = try read_string(input[size..])
+  Reading { text: [byte] + rest.text, after: rest.after }
+}
+
+// Returns the byte that the input begins by stating, and how many it takes to state it.
+spec fn read_byte(input: [u8]) -> (u8, Int)? {
+  claim if result is some((_, size)) { 1 <= size <= input.size }
+
+  match input {
+    ['\\', 't', ..] => ('\t', 2)
+    ['\\', 'n', ..] => ('\n', 2)
+    ['\\', 'r', ..] => ('\r', 2)
+    ['\\', '"', ..] => ('"', 2)
+    ['\\', '\\', ..] => ('\\', 2)
+    ['\\', 'u', '0', '0', high, low, ..] => {
+      code = 16 * (try high.to_digit(16)) + (try low.to_digit(16))
+      if code < 0x80 { (u8(code), 6) } else { none }
+    }
+    [] | ['\\' | '"' | '\n' | '\r', ..] => none
+    [byte, ..] => (byte, 1)
+  }
+}
+
+proof fn byte_reads_back(byte: u8, after: [u8]) {
+  claim read_byte(escaped(byte) + after) is some((found, size))
+    and found == byte
+    and size == escaped(byte).size
+  claim (escaped(byte) + after).first() != '"'
+}
+
+proof fn body_reads_back(text: [u8], after: [u8]) {
+  claim read_string(text.flat_map(escaped) + ['"'] + after) is some(reading)
+    and reading.text == text
+    and reading.after == after
+
+  if text.size > 0 {
+    rest = text[1..].flat_map(escaped) + ['"'] + after
+    prove text.flat_map(escaped) + ['"'] + after == escaped(text[0]) + rest
+    byte_reads_back(text[0], rest)
+    prove (escaped(text[0]) + rest)[escaped(text[0]).size..] == rest
+    body_reads_back(text[1..], after)
+  }
+}
+
+// Whatever the text holds and whatever follows it, a reader gets that text and stops at its end.
+pub proof fn string_reads_back(text: Str, after: [u8]) {
+  claim if quoted(text) returns written {
+    written.bytes.first() == '"'
+      and read_string(written.bytes[1..] + after) is some(reading)
+      and reading.text == text.bytes
+      and reading.after == after
+  }
+
+  body_reads_back(text.bytes, after)
+}
