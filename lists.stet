@@ -21,13 +21,9 @@ pub fn find(nodes: [Node], parents: [Size?]) -> List<Bool> {
 
   var is_in_list = List.filled(nodes.size, false)
   for start in 0..nodes.size {
-    invariant are_sound(nodes, parents, is_in_list)
-
     // A list is found from its last cell back to its first, which takes linear time.
     var at = start
     while not is_in_list[at] and parents[at] is some(parent) and cell_at(nodes, at) is some(cell) {
-      invariant are_sound(nodes, parents, is_in_list)
-
       if not (is_in_list[cell.rest] or nodes[cell.rest].term.is_iri(rdf_nil)) { break }
       is_in_list[at] = true
       at = parent

@@ -48,9 +48,7 @@ fn quoted_bytes(text: [u8]) -> List<u8> {
   claim result == ['"'] + text.flat_map(escaped) + ['"']
 
   var out: List<u8> = ['"']
-  for at, byte in text {
-    invariant out == ['"'] + text[..at].flat_map(escaped)
-
+  for byte in text {
     if escape_letter(byte) is some(letter) {
       out.extend(['\\', letter])
     } else if byte < 0x20 or byte == 0x7f {

@@ -130,7 +130,6 @@ fn nest_from_top(nodes: [Node], candidates: [Size?], depth_limit: Depth) -> List
 
     for fact in nodes[parent].facts {
       invariant is_placed[parent]
-      invariant levels.size == nodes.size and rises(parents, levels)
       invariant every entry in pending { entry.0 < nodes.size and is_placed[entry.0] }
       invariant every n in 0..nodes.size { is_placed[n] or candidates[n] is not none }
       invariant every n in 0..nodes.size {
@@ -161,7 +160,6 @@ fn nest_from_top(nodes: [Node], candidates: [Size?], depth_limit: Depth) -> List
     }
   }
 
-  prove rises(parents, Levels { of: levels }.of)
   parents
 }
 

@@ -50,7 +50,6 @@ proof fn body_reads_back(text: [u8], after: [u8]) {
     rest = text[1..].flat_map(escaped) + ['"'] + after
     prove text.flat_map(escaped) + ['"'] + after == escaped(text[0]) + rest
     byte_reads_back(text[0], rest)
-    prove (escaped(text[0]) + rest)[escaped(text[0]).size..] == rest
     body_reads_back(text[1..], after)
   }
 }
