@@ -4,6 +4,7 @@ test stem_for {
   "https://example.org/ns#"             => "example"
   "https://example.org/data/People/v2/" => "people"
   "https://example.org/bibliographies/" => "bibliograp"
+  "https://example.org#"                => "example"
   "urn:isbn:"                           => "isbn"
   "http://127.0.0.1/本/"                => "ns"
   "https://example.org/rdf/"            => "myrdf"

@@ -48,6 +48,12 @@ const forbidden_in_iri = ascii_set_where(c => c <= ' ' or "<>\"\{}|^`\\".has(c))
 
 // RDF defines a plain string as a literal of type xsd:string, so the two have to count as one.
 pub fn canonical(take term: Term) -> Term {
+  claim match old term {
+    :typed(text, "http://www.w3.org/2001/XMLSchema#string") =>
+      result is :string(kept) and kept == text
+    else => result == old term
+  }
+
   if term is :typed(text, datatype) and datatype == xsd_string { :string(text) } else { term }
 }
 

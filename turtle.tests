@@ -80,6 +80,8 @@ test "a problem names what was refused" {
   expect "{Problem.relative_iri("ann")}".contains("<ann>")
   expect "{Problem.forbidden_character("a:b c")}".contains("<a:b c>")
   expect "{Problem.bad_language("en_GB")}".contains("en_GB")
+  expect "{Problem.literal_subject}".contains("subject")
+  expect "{Problem.missing_language}".contains("rdf:langString")
 }
 
 test "an empty graph is an empty document" { expect Graph.new().to_turtle() == "" }

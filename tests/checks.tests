@@ -29,10 +29,10 @@ fn every_prefix_saves_space(text: Str) -> Bool {
 pub fn states_exactly(text: Str, triples: [Triple]) -> Bool {
   stated = reader.read(text).triples
   wanted = Set.of(triples.map(triple => Triple { ..triple, object: plain(triple.object) }))
-  var renaming = Map<Term, Term>()
+  var renaming = Renaming {}
   stated.size == wanted.size
     and Set.of(stated).size == stated.size
-    and fits(stated, wanted, renaming)
+    and fits(stated, wanted.keys().group_by(triple => triple.subject), edit renaming)
 }
 
 fn plain(term: Term) -> Term {
@@ -41,23 +41,43 @@ fn plain(term: Term) -> Term {
 
 // Tries every wanted triple for the last stated one. The reader gives a nested node's triples
 // before the one that refers to it, so going backward meets few dead ends.
-fn fits(stated: [Triple], wanted: Set<Triple>, renaming: Map<Term, Term>) -> Bool {
+fn fits(stated: [Triple], wanted: Map<Term, List<Triple>>, edit renaming: Renaming) -> Bool {
   last = stated.last() else return true
-  wanted.any(candidate => {
-    if candidate.predicate != last.predicate { return false }
-    var extended = copy renaming
-    pair_up(edit extended, last.subject, candidate.subject)
-      and pair_up(edit extended, last.object, candidate.object)
-      and fits(stated[..stated.size - 1], wanted, extended)
-  })
+  known = if last.subject is :blank(_) { renaming.forward.get(last.subject) } else { last.subject }
+  subjects: List<Term> = if known is some(subject) { [subject] } else { wanted.keys() }
+  for subject in subjects {
+    candidates = wanted.get(subject) else continue
+    for candidate in candidates {
+      size = renaming.forward.size
+      if candidate.predicate == last.predicate
+          and renaming.pair_up(last.subject, subject)
+          and renaming.pair_up(last.object, candidate.object)
+          and fits(stated[..stated.size - 1], wanted, edit renaming) {
+        return true
+      }
+
+      renaming.undo_to(size)
+    }
+  }
+
+  false
 }
 
-fn pair_up(edit renaming: Map<Term, Term>, stated: Term, wanted: Term) -> Bool {
+type Renaming { forward: Map<Term, Term> = Map(), taken: Set<Term> = Set() }
+
+fn Renaming.pair_up(edit self, stated: Term, wanted: Term) -> Bool {
   if stated is not :blank(_) or wanted is not :blank(_) { return stated == wanted }
-  if renaming.get(stated) is some(known) { return known == wanted }
-  if renaming.any((_, taken) => taken == wanted) { return false }
-  renaming[stated] = wanted
+  if @forward.get(stated) is some(known) { return known == wanted }
+  if not @taken.add(wanted) { return false }
+  @forward[stated] = wanted
   true
+}
+
+fn Renaming.undo_to(edit self, size: Size) {
+  for at in reverse size..@forward.size {
+    @taken.swap_remove(@forward.value_at(at))
+    @forward.swap_remove(@forward.key_at(at))
+  }
 }
 
 test "the comparison notices a lost, repeated, merged or split node's triple" {

@@ -1,7 +1,7 @@
 // Writes generated graphs, and reads them back.
 
 import turtle { Term }
-import ./checks { expect_round_trip }
+import ./checks { expect_round_trip, graph_of }
 import ./reader { Triple, rdf, xsd }
 
 // There are few of each, so that the triples often share nodes and form cycles and chains.
@@ -38,6 +38,51 @@ fn triples_of(step: Step) -> List<Triple> {
 
 test "a graph of any shape reads back the same" (steps: Steps) {
   for depth_limit in [0, 1, 2, 32] { expect_round_trip(steps.flat_map(triples_of), depth_limit) }
+}
+
+fn referrers(triples: Set<Triple>, node: Term) -> List<Term> {
+  triples.filter_map(triple => if triple.object == node { triple.subject } else { none })
+}
+
+// Returns the nodes of the cycle that `start` is on, if each is anonymous and referenced only once.
+fn closed_cycle(triples: Set<Triple>, start: Term) -> List<Term>? {
+  var path: List<Term> = [start]
+  for at in 0..triples.size {
+    [referrer] = referrers(triples, path[at]) else return none
+    if referrer is not :blank(_) { return none }
+    if referrer == start { return path }
+    path.push(referrer)
+  }
+
+  none
+}
+
+// A writer that never nested anything would meet the proved claims, but would fail this.
+test "only a shared node, or one node of a cycle, has a label" (steps: Steps) {
+  triples = Set.of(steps.flat_map(triples_of))
+  text = graph_of(triples.keys()).to_turtle()
+  blanks = Name.all.filter(name => node(name) is :blank(_))
+  labeled = blanks.filter(name => text.contains("_:{name.name}")).map(node)
+  for blank in blanks.map(node) {
+    if closed_cycle(triples, blank) is some(cycle) {
+      expect cycle.count(member => labeled.has(member)) == 1
+    } else {
+      expect labeled.has(blank) == (referrers(triples, blank).size > 1)
+    }
+  }
+}
+
+test "a chain, a cycle and a list that pass the depth limit read back the same" {
+  (size, property) = (300, each(Property.other, :first, :rest))
+  last_link: Term = each(node(:nil), :blank("0"))
+  var triples: List<Triple> = [fact(:web, :other, each(:blank("0"), node(:nil)))]
+  for n in 0..size {
+    link = fact(:a, property, if n < size - 1 { :blank("{n + 1}") } else { last_link })
+    number = fact(:a, if property == :first { :kind } else { :first }, :string("{n}"))
+    for triple in [link, number] { triples.push(Triple { ..triple, subject: :blank("{n}") }) }
+  }
+
+  expect_round_trip(triples, each(32, 256))
 }
 
 // Random triples seldom form a whole list, so this starts with one and damages it.
