@@ -12,3 +12,16 @@
 4. A chain becomes a list only when its cells carry no other facts.
 5. Every prefix makes the document shorter.
 6. The order in which I add triples makes no difference to the document.
+
+## Other rules
+- Subjects, predicates and objects are sorted by their bytes. `rdf:type` comes first and is written `a`, IRIs come before anonymous nodes, and literals come last.
+- A namespace ends at an IRI's last `#`, `/` or `:`. An IRI is written in full if the rest is empty, is part of its host or would need a backslash.
+- A namespace gets a prefix only if that saves more bytes than its declaration and a blank line take. So even `xsd:date` is written in full if it's used once.
+- Well-known vocabularies get their customary prefixes. Any other is named after the last word of its path, or else the first of its host, cut to ten letters, or else `ns`. A name that's a keyword or a customary prefix gets `my` before it. If several want one name, the busiest gets it, and the others get numbers.
+- An anonymous node that nothing refers to is written `[]`. The node of a cycle that keeps its label is the first that isn't a list cell, if there is one.
+- A label of ASCII letters, digits, `_` and `-` is kept, unless it's empty or starts with `-`. Any other is written as `x.0` and its bytes in hex.
+- `rdf:nil` as an object is written `()`. A list's head that's shared, or that nothing refers to, is written out with `rdf:first` and `rdf:rest`.
+- A literal's text is never changed, or checked against its datatype. An integer, a decimal, a double or a Boolean loses its quotes only if Turtle reads it back with the same text and type.
+- IRIs are compared and written exactly as they were given.
+- A string stays on one line, with its ASCII control characters escaped. Runs of objects and list items wrap at 100 characters.
+- An empty graph is an empty document. Any other ends with a newline.
