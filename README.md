@@ -46,7 +46,7 @@ demo/main.stet is a longer example, with a list.
 
 `add` fails with a `Problem` for a literal as a subject, a relative IRI, an IRI with a space, a control character below U+0020 or one of ``<>"{}|^`\``, a malformed language tag, or `rdf:langString` without a tag.
 
-A million triples take about a second to add and write, and up to 600 MB.
+A million triples take about a second to add and write, and about 600 MB at most.
 
 ## What's proved
 - A successful `add` gives the graph that triple and no other, and loses none. A refused one changes nothing.
