@@ -1,7 +1,8 @@
 // What the tests expect of every document, using only the package's public calls and the reader.
 
+import codec
 import turtle { Depth, Graph, Term }
-import ./reader { Triple, xsd }
+import ./reader { Triple, has_label, xsd }
 
 pub fn graph_of(triples: [Triple]) -> Graph {
   var graph = Graph.new()
@@ -24,59 +25,70 @@ fn every_prefix_saves_space(text: Str) -> Bool {
   )
 }
 
-// Whether the document states each distinct triple once and nothing else, under some one-to-one
-// renaming of its anonymous nodes.
+// Whether the document states each distinct triple once and nothing else. A label says which node
+// it stands for, and the nodes without one form trees, so no renaming has to be searched for.
 pub fn states_exactly(text: Str, triples: [Triple]) -> Bool {
   stated = reader.read(text).triples
-  wanted = Set.of(triples.map(triple => Triple { ..triple, object: plain(triple.object) }))
-  var renaming = Renaming {}
+  wanted = Set.of(triples.map(as_read)).keys()
+  labeled = Set.of(stated.flat_map(triple => [triple.subject, triple.object]).filter(has_label))
   stated.size == wanted.size
-    and Set.of(stated).size == stated.size
-    and fits(stated, wanted.keys().group_by(triple => triple.subject), edit renaming)
+    and trees(stated, labeled) is some(found)
+    and trees(wanted, labeled) == found
 }
 
-fn plain(term: Term) -> Term {
-  if term is :typed(text, datatype) and datatype == "{xsd}string" { :string(text) } else { term }
+fn as_read(triple: Triple) -> Triple {
+  Triple { ..triple, subject: term_as_read(triple.subject), object: term_as_read(triple.object) }
 }
 
-// Tries every wanted triple for the last stated one. The reader gives a nested node's triples
-// before the one that refers to it, so going backward meets few dead ends.
-fn fits(stated: [Triple], wanted: Map<Term, List<Triple>>, edit renaming: Renaming) -> Bool {
-  last = stated.last() else return true
-  known = if last.subject is :blank(_) { renaming.forward.get(last.subject) } else { last.subject }
-  subjects: List<Term> = if known is some(subject) { [subject] } else { wanted.keys() }
-  for subject in subjects {
-    candidates = wanted.get(subject) else continue
-    for candidate in candidates {
-      size = renaming.forward.size
-      if candidate.predicate == last.predicate
-          and renaming.pair_up(last.subject, subject)
-          and renaming.pair_up(last.object, candidate.object)
-          and fits(stated[..stated.size - 1], wanted, edit renaming) {
-        return true
-      }
+fn term_as_read(term: Term) -> Term {
+  match term {
+    :typed(text, datatype) if datatype == "{xsd}string" => :string(text)
+    :blank(label) if not is_kept(label) => :blank("x.0{codec.hex(label)}")
+    else => term
+  }
+}
 
-      renaming.undo_to(size)
-    }
+fn is_kept(label: Str) -> Bool {
+  not label.is_empty()
+    and not label.starts_with("-")
+    and label.bytes.all(c => c is 'a'..='z' | 'A'..='Z' | '0'..='9' | '_' | '-')
+}
+
+// Describes each subject, with the facts of a node that has no label in place of that node. Returns
+// none if two triples share such a node.
+fn trees(triples: [Triple], labeled: Set<Term>) -> List<Text>? {
+  var inner = Set<Term>()
+  for triple in triples {
+    if is_unnamed(triple.object, labeled) and not inner.add(triple.object) { return none }
   }
 
-  false
+  facts = triples.group_by(triple => triple.subject)
+  roots = facts.keys().filter(subject => not inner.has(subject))
+  roots.map(root => name(root, labeled) + tree(root, facts, labeled)).sorted()
 }
 
-type Renaming { forward: Map<Term, Term> = Map(), taken: Set<Term> = Set() }
+fn tree(subject: Term, facts: Map<Term, List<Triple>>, labeled: Set<Term>) -> Text {
+  own = facts.get(subject) else return "[]"
+  branches = own.map(fact => {
+    below = if is_unnamed(fact.object, labeled) { tree(fact.object, facts, labeled) } else { "" }
+    "<{fact.predicate}> {name(fact.object, labeled)}{below}"
+  })
 
-fn Renaming.pair_up(edit self, stated: Term, wanted: Term) -> Bool {
-  if stated is not :blank(_) or wanted is not :blank(_) { return stated == wanted }
-  if @forward.get(stated) is some(known) { return known == wanted }
-  if not @taken.add(wanted) { return false }
-  @forward[stated] = wanted
-  true
+  "[{branches.sorted().join(" ")}]"
 }
 
-fn Renaming.undo_to(edit self, size: Size) {
-  for at in reverse size..@forward.size {
-    @taken.swap_remove(@forward.value_at(at))
-    @forward.swap_remove(@forward.key_at(at))
+fn is_unnamed(term: Term, labeled: Set<Term>) -> Bool {
+  term is :blank(_) and not labeled.has(term)
+}
+
+// A literal's text has its size before it, so that it can't be taken for anything else.
+fn name(term: Term, labeled: Set<Term>) -> Text {
+  match term {
+    :iri(iri) => "<{iri}>"
+    :blank(label) => if labeled.has(term) { "_:{label}" } else { "" }
+    :string(text) => "{text.size}:{text}"
+    :tagged(text, language) => "{text.size}:{text}@{language}"
+    :typed(text, datatype) => "{text.size}:{text}^^<{datatype}>"
   }
 }
 
@@ -86,13 +98,23 @@ test "the comparison notices a lost, repeated, merged or split node's triple" {
     Triple { subject: :blank("a"), predicate: "e:p", object: :blank("b") },
   ]
 
-  expect states_exactly("<e:s> <e:p> [ <e:p> _:z ] .", triples)
+  expect states_exactly("<e:s> <e:p> [ <e:p> _:b ] .", triples)
+  expect states_exactly("_:a <e:p> [] . <e:s> <e:p> _:a .", triples)
   wrong = each(
     "<e:s> <e:p> _:a .",
     "<e:s> <e:p> _:a, _:a .",
     "<e:s> <e:p> _:a . _:a <e:p> _:a .",
     "<e:s> <e:p> [] . _:a <e:p> _:b .",
+    "<e:s> <e:p> [] . [] <e:p> [] .",
+    "<e:s> <e:p> [ <e:p> _:z ] .",
   )
 
   expect not states_exactly(wrong, triples)
+}
+
+test "the comparison notices a shared node that has lost its label" {
+  triples =
+    ["e:p", "e:q"].map(predicate => Triple { subject: :iri("e:s"), predicate, object: :blank("a") })
+  expect states_exactly("<e:s> <e:p> _:a ; <e:q> _:a .", triples)
+  expect not states_exactly("<e:s> <e:p> [] ; <e:q> [] .", triples)
 }

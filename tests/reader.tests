@@ -19,6 +19,8 @@ pub data Document {
   unlabeled_count: Int = 0,
 }
 
+pub fn has_label(term: Term) -> Bool { term is :blank(label) and not label.starts_with("#") }
+
 const digits = ascii_set("0123456789")
 const letters = ascii_set_where(c => c.is_letter())
 const alphanumerics = ascii_set_where(c => c.is_letter() or c.is_digit())
