@@ -1,6 +1,7 @@
 // What the tests expect of every document, using only the package's public calls and the reader.
 
 import codec
+import random
 import turtle { Depth, Graph, Term }
 import ./reader { Triple, has_label, xsd }
 
@@ -14,7 +15,17 @@ pub fn expect_round_trip(triples: [Triple], depth_limit: Depth = 32) {
   text = graph_of(triples).to_turtle(depth_limit)
   expect states_exactly(text, triples)
   expect graph_of(triples.reversed()).to_turtle(depth_limit) == text
+  for seed in 0..2 {
+    expect graph_of(shuffled(triples, seed)).to_turtle(depth_limit) == text
+  }
+
   expect every_prefix_saves_space(text)
+}
+
+fn shuffled(take triples: List<Triple>, seed: Int) -> List<Triple> {
+  var rng = random.new(seed)
+  rng.shuffle(edit triples)
+  triples
 }
 
 fn every_prefix_saves_space(text: Str) -> Bool {

@@ -181,3 +181,26 @@ test "namespaces that want the same name stay apart" (paths: [(Bool, Word, u8); 
 
   expect_round_trip((iris + ["http://schema.org/a", "https://schema.org/a"]).flat_map(heavy_use))
 }
+
+// If the sort took two terms for equal, they would come out in the order that they were added.
+test "terms that only look alike are written in one order" {
+  texts = ["a:a", "a:A", "a:ab"]
+  terms = texts.flat_map(text => [
+    Term.iri(text),
+    :blank(text),
+    :string(text),
+    :tagged(text, "en"),
+    :tagged(text, "EN"),
+    :typed(text, "a:a"),
+    :typed(text, "a:A"),
+  ])
+
+  for one in terms {
+    for other in terms {
+      expect_round_trip([one, other].flat_map(term => [
+        fact(:web, :other, term),
+        fact(:web, :kind, term),
+      ]))
+    }
+  }
+}
