@@ -3,6 +3,7 @@
 import codec
 import random
 import turtle { Depth, Graph, Term }
+import ./layout_rules
 import ./reader { Triple, has_label, xsd }
 
 pub fn graph_of(triples: [Triple]) -> Graph {
@@ -19,6 +20,7 @@ pub fn expect_round_trip(triples: [Triple], depth_limit: Depth = 32) {
     expect graph_of(shuffled(triples, seed)).to_turtle(depth_limit) == text
   }
 
+  expect layout_rules.fault(reader.read(text), depth_limit) == none
   expect every_prefix_saves_space(text)
 }
 

@@ -17,6 +17,9 @@ pub data Document {
   savings: Map<Text, Int> = Map(),
   // The nodes in brackets and the cells of lists get the labels "#1", "#2" and so on.
   unlabeled_count: Int = 0,
+  // How many brackets and lists each of those nodes is inside, counting its own.
+  depths: Map<Term, Int> = Map(),
+  cells: Set<Term> = Set(),
 }
 
 pub fn has_label(term: Term) -> Bool { term is :blank(label) and not label.starts_with("#") }
@@ -49,16 +52,17 @@ fn Document.directive(edit self, edit input: Scanner) {
 }
 
 fn Document.statement(edit self, edit input: Scanner) {
-  subject = @object(edit input)
+  // The brackets of a subject are closed by the time that its facts begin.
+  subject = @object(edit input, -1)
   if subject is not :iri(_) | :blank(_) { fail input.error("expected a subject") }
-  @properties(edit input, subject)
+  @properties(edit input, subject, 0)
 }
 
-fn Document.properties(edit self, edit input: Scanner, subject: Term) {
+fn Document.properties(edit self, edit input: Scanner, subject: Term, depth: Int) {
   loop {
     predicate = if input.eat_token("a ") { "{rdf}type" } else { @iri(edit input) }
     loop {
-      object = @object(edit input)
+      object = @object(edit input, depth)
       @triples.push(Triple { subject, predicate, object })
       if not input.eat_token(",") { break }
     }
@@ -67,12 +71,12 @@ fn Document.properties(edit self, edit input: Scanner, subject: Term) {
   }
 }
 
-fn Document.object(edit self, edit input: Scanner) -> Term {
-  if input.eat_token("(") { return @collection(edit input) }
+fn Document.object(edit self, edit input: Scanner, depth: Int) -> Term {
+  if input.eat_token("(") { return @collection(edit input, depth + 1) }
   if input.eat("[") {
-    node = @unlabeled()
+    node = @unlabeled(depth + 1)
     if input.eat_token("]") { return node }
-    @properties(edit input, node)
+    @properties(edit input, node, depth + 1)
     input.expect_token("]")
     return node
   }
@@ -101,16 +105,19 @@ fn Document.object(edit self, edit input: Scanner) -> Term {
   :iri(@iri(edit input))
 }
 
-fn Document.unlabeled(edit self) -> Term {
+fn Document.unlabeled(edit self, depth: Int) -> Term {
   @unlabeled_count += 1
-  :blank("#{@unlabeled_count}")
+  node: Term = :blank("#{@unlabeled_count}")
+  @depths[node] = depth
+  node
 }
 
-fn Document.collection(edit self, edit input: Scanner) -> Term {
+fn Document.collection(edit self, edit input: Scanner, depth: Int) -> Term {
   var items = List<Term>(), rest: Term = :iri("{rdf}nil")
-  while not input.eat_token(")") { items.push(@object(edit input)) }
+  while not input.eat_token(")") { items.push(@object(edit input, depth)) }
   for item in reverse items {
-    cell = @unlabeled()
+    cell = @unlabeled(depth)
+    @cells.add(cell)
     @triples.push(Triple { subject: cell, predicate: "{rdf}first", object: item })
     @triples.push(Triple { subject: cell, predicate: "{rdf}rest", object: rest })
     rest = cell
