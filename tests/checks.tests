@@ -4,6 +4,7 @@ import codec
 import random
 import turtle { Depth, Graph, Term }
 import ./layout_rules
+import ./prefix_rules
 import ./reader { Triple, has_label, xsd }
 
 pub fn graph_of(triples: [Triple]) -> Graph {
@@ -20,22 +21,15 @@ pub fn expect_round_trip(triples: [Triple], depth_limit: Depth = 32) {
     expect graph_of(shuffled(triples, seed)).to_turtle(depth_limit) == text
   }
 
-  expect layout_rules.fault(reader.read(text), depth_limit) == none
-  expect every_prefix_saves_space(text)
+  document = reader.read(text)
+  expect layout_rules.fault(document, depth_limit) == none
+  expect prefix_rules.fault(document) == none
 }
 
 fn shuffled(take triples: List<Triple>, seed: Int) -> List<Triple> {
   var rng = random.new(seed)
   rng.shuffle(edit triples)
   triples
-}
-
-fn every_prefix_saves_space(text: Str) -> Bool {
-  document = reader.read(text)
-  document.namespaces.all(
-    (name, namespace) => document.savings.get(name) is some(saved)
-      and saved > "@prefix {name}: <{namespace}> .\n\n".size
-  )
 }
 
 // Whether the document states each distinct triple once and nothing else. A label says which node

@@ -15,6 +15,8 @@ pub data Document {
   namespaces: Map<Text, Text> = Map(),
   // How many bytes longer the names with each prefix would be in full.
   savings: Map<Text, Int> = Map(),
+  // Each IRI that a statement writes in angle brackets.
+  full_iris: List<Text> = [],
   // The nodes in brackets and the cells of lists get the labels "#1", "#2" and so on.
   unlabeled_count: Int = 0,
   // How many brackets and lists each of those nodes is inside, counting its own.
@@ -47,8 +49,8 @@ fn Document.directive(edit self, edit input: Scanner) {
   _ = input.skip_to_token()
   name = name_part(edit input, is_base_char, is_name_char)
   if not input.eat(":") or @namespaces.has(name) { fail input.error("expected a new prefix") }
-  namespace = @iri(edit input)
-  @namespaces[name] = namespace
+  input.expect_token("<")
+  @namespaces[name] = iri_body(edit input)
 }
 
 fn Document.statement(edit self, edit input: Scanner) {
@@ -128,8 +130,8 @@ fn Document.collection(edit self, edit input: Scanner, depth: Int) -> Term {
 
 fn Document.iri(edit self, edit input: Scanner) -> Text {
   if input.eat_token("<") {
-    iri = input.eat_chars_while(c => c > ' ' and not "<>\"\{}|^`\\".char_list().has(c))
-    if not input.eat(">") { fail input.error("expected >") }
+    iri = iri_body(edit input)
+    @full_iris.push(iri)
     return iri
   }
 
@@ -145,6 +147,12 @@ fn Document.iri(edit self, edit input: Scanner) -> Text {
   if has_stray_percent(local) { fail input.error("expected two hex digits after %") }
   @savings.get_or_insert(prefix, 0) += "<{namespace}{local}>".size - "{prefix}:{local}".size
   namespace + local
+}
+
+fn iri_body(edit input: Scanner) -> Text {
+  iri = input.eat_chars_while(c => c > ' ' and not "<>\"\{}|^`\\".char_list().has(c))
+  if not input.eat(">") { fail input.error("expected >") }
+  iri
 }
 
 fn has_stray_percent(local: Str) -> Bool {
