@@ -1,6 +1,6 @@
 // Recognizes the chains of cells that can be written in parentheses.
 
-import ./grouping { Node }
+import ./grouping { Node, has_iri }
 import ./terms { rdf_first, rdf_nil, rdf_rest }
 
 pub data Cell { item: Size, rest: Size }
@@ -58,8 +58,4 @@ pub spec fn are_sound(nodes: [Node], parents: [Size?], is_in_list: [Bool]) -> Bo
         and (has_iri(nodes, rest.object, rdf_nil) or is_in_list.get(rest.object) == true)
     }
   }
-}
-
-pub spec fn has_iri(nodes: [Node], position: Int, iri: [u8]) -> Bool {
-  nodes.get(position) is some(node) and node.term is :iri(own) and own.bytes == iri
 }

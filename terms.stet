@@ -100,6 +100,10 @@ fn is_language_tag(tag: [u8]) -> Bool {
     and tag.split('-').all(part => not part.is_empty())
 }
 
+pub spec fn is_canonical(term: Term) -> Bool {
+  term is not :typed(_, "http://www.w3.org/2001/XMLSchema#string")
+}
+
 pub spec fn is_contained(term: Term) -> Bool {
   match term {
     :iri(iri) | :typed(_, iri) => fits_in_brackets(iri)

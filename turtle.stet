@@ -3,7 +3,7 @@
 pub module
 
 import ./document
-import ./grouping
+import ./grouping { Node }
 import ./nesting
 import ./outline
 import ./terms { canonical, triple_problem }
@@ -17,6 +17,11 @@ pub type Graph { numbers: Map<Term, Size>, triples: Set<(Size, Size, Size)> }
   claim every term, number in @numbers { @numbers.position(term) == number }
   claim every triple in @triples {
     triple.0 < @numbers.size and triple.1 < @numbers.size and triple.2 < @numbers.size
+  }
+  claim every term, _ in @numbers { terms.is_canonical(term) }
+  claim every triple in @triples {
+    not @numbers.entry_list()[triple.0].key.is_literal()
+      and @numbers.entry_list()[triple.1].key is :iri(_)
   }
 
 pub fn Graph.new() -> Graph {
@@ -69,11 +74,42 @@ pub fn Graph.add(edit self, subject: Term, predicate: Str, object: Term) fails P
 // statement of its own. Otherwise a long chain would be indented without end, and would overflow a
 // reader's stack.
 pub fn Graph.to_turtle(self, depth_limit: Depth = 32) -> Text {
-  nodes = grouping.by_subject(@numbers, @triples)
+  nodes = @nodes()
   document.write(nodes, outline.of_graph(nodes, nesting.plan(nodes, depth_limit)))
+}
+
+fn Graph.nodes(self) -> List<Node> {
+  claim @is_grouped_as(result)
+
+  grouping.by_subject(@numbers, @triples)
 }
 
 fn number_of(edit numbers: Map<Term, Size>, term: Term) -> Size {
   next = numbers.size
   numbers.get_or_insert(term, next)
+}
+
+// Each term has one node, and the nodes' facts are just the graph's triples.
+spec fn Graph.is_grouped_as(self, nodes: [Node]) -> Bool {
+  grouping.terms_are_distinct(nodes)
+    and (every node in nodes { terms.is_canonical(node.term) })
+    and @has_nodes_in(nodes)
+    and every s in 0..nodes.size {
+      every p in 0..nodes.size {
+        every o in 0..nodes.size {
+          grouping.is_fact(nodes, s, p, o)
+            == (nodes[p].term is :iri(predicate) and @has(nodes[s].term, predicate, nodes[o].term))
+        }
+      }
+    }
+}
+
+spec fn Graph.has_nodes_in(self, nodes: [Node]) -> Bool {
+  every subject: Term, predicate: Text, object: Term {
+    if @has(subject, predicate, object) {
+      (any node in nodes { node.term == subject })
+        and (any node in nodes { node.term is :iri(iri) and iri == predicate })
+        and any node in nodes { node.term == canonical(object) }
+    }
+  }
 }
