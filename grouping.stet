@@ -12,7 +12,7 @@ pub data Node { term: Term, facts: List<Fact> = [] }
 pub fn by_subject(numbers: Map<Term, Size>, triples: Set<(Size, Size, Size)>) -> List<Node> {
   proved require is_numbering(numbers), are_numbered(triples, numbers.size)
   claim has_each_term_once(result, numbers)
-  claim facts_are_in_range(result), facts_are_in_order(result), first_is_before_rest(result)
+  claim is_well_formed(result)
   claim has_just_these_facts(result, numbers, triples)
 
   var nodes = List<Node>()
@@ -187,6 +187,14 @@ pub spec fn has_just_these_facts(
       }
     }
   }
+}
+
+// What the later stages rely on.
+pub spec fn is_well_formed(nodes: [Node]) -> Bool {
+  terms_are_distinct(nodes)
+    and facts_are_in_range(nodes)
+    and facts_are_in_order(nodes)
+    and first_is_before_rest(nodes)
 }
 
 pub spec fn facts_are_in_range(nodes: [Node]) -> Bool {

@@ -1,12 +1,15 @@
 // Recognizes the chains of cells that can be written in parentheses.
 
 import ./grouping { Node, has_iri }
+import ./nesting { are_sole_referrers }
 import ./terms { rdf_first, rdf_nil, rdf_rest }
 
 pub data Cell { item: Size, rest: Size }
 
 // Returns none unless the node has one rdf:first, one rdf:rest and no other facts.
 pub fn cell_at(nodes: [Node], position: Size) -> Cell? {
+  claim if grouping.is_well_formed(nodes) { result?.rest == rest_of(nodes, position) }
+
   // Facts are sorted by predicate, so these two can only come in this order.
   [first, rest] = nodes[position].facts else return none
   if not nodes[first.predicate].term.is_iri(rdf_first) { return none }
@@ -17,16 +20,51 @@ pub fn cell_at(nodes: [Node], position: Size) -> Cell? {
 // Says of each node whether it's a cell of a list: it's nested, and its rest is rdf:nil or another
 // such cell. A list has nowhere to put a label, so a cell that needs one can't be in it.
 pub fn find(nodes: [Node], parents: [Size?]) -> List<Bool> {
+  proved require grouping.is_well_formed(nodes), are_sole_referrers(nodes, parents)
   claim are_sound(nodes, parents, result)
+  claim are_just_the_chains(nodes, parents, result)
 
   var is_in_list = List.filled(nodes.size, false)
+  spec var lengths = nodes.map(_ => 0)
   for start in 0..nodes.size {
+    invariant lengths.size == nodes.size
+    invariant every n in 0..nodes.size {
+      if is_in_list[n] { is_chain(nodes, parents, n, lengths[n]) }
+    }
+
+    invariant every n in 0..nodes.size { not is_overlooked(nodes, parents, is_in_list, n, start) }
+
     // A list is found from its last cell back to its first, which takes linear time.
     var at = start
     while not is_in_list[at] and parents[at] is some(parent) and cell_at(nodes, at) is some(cell) {
+      decreases is_in_list.count(is_found => not is_found)
+      invariant lengths.size == nodes.size
+      invariant at == start or is_in_list[start]
+      invariant every n in 0..nodes.size {
+        if is_in_list[n] { is_chain(nodes, parents, n, lengths[n]) }
+      }
+
+      invariant every n in 0..nodes.size {
+        n == at or not is_overlooked(nodes, parents, is_in_list, n, start)
+      }
+
       if not (is_in_list[cell.rest] or nodes[cell.rest].term.is_iri(rdf_nil)) { break }
+      spec lengths =
+        lengths.with_item_at(at, if is_in_list[cell.rest] { lengths[cell.rest] + 1 } else { 1 })
       is_in_list[at] = true
       at = parent
+    }
+  }
+
+  prove every n in 0..nodes.size { is_in_list[n] == starts_chain(nodes, parents, n) } by {
+    if is_in_list[n] {
+      chain_starts(nodes, parents, n, Length { cells: lengths[n] })
+    }
+
+    prove every length: Length {
+      if is_chain(nodes, parents, n, length.cells) { is_in_list[n] }
+    } by {
+      chain_is_found(nodes, parents, is_in_list, n, length.cells)
     }
   }
 
@@ -57,5 +95,75 @@ pub spec fn are_sound(nodes: [Node], parents: [Size?], is_in_list: [Bool]) -> Bo
         and has_iri(nodes, rest.predicate, rdf_rest)
         and (has_iri(nodes, rest.object, rdf_nil) or is_in_list.get(rest.object) == true)
     }
+  }
+}
+
+// The object of a node's rdf:rest, if its only other fact is an rdf:first, in either order.
+pub spec fn rest_of(nodes: [Node], position: Int) -> Size? {
+  node = try nodes.get(position)
+  [one, other] = node.facts else return none
+  if has_iri(nodes, one.predicate, rdf_first) and has_iri(nodes, other.predicate, rdf_rest) {
+    other.object
+  } else if has_iri(nodes, one.predicate, rdf_rest) and has_iri(nodes, other.predicate, rdf_first) {
+    one.object
+  } else {
+    none
+  }
+}
+
+// Whether this many nested cells lead from `at` to rdf:nil. A ring of cells has no such length.
+pub spec fn is_chain(nodes: [Node], parents: [Size?], at: Int, length: Int) -> Bool {
+  decreases length
+
+  length >= 1
+    and 0 <= at < parents.size
+    and parents[at] is not none
+    and rest_of(nodes, at) is some(rest)
+    and if length == 1 {
+      has_iri(nodes, rest, rdf_nil)
+    } else {
+      is_chain(nodes, parents, rest, length - 1)
+    }
+}
+
+pub spec data Length { cells: Int }
+
+pub spec fn starts_chain(nodes: [Node], parents: [Size?], at: Int) -> Bool {
+  any length: Length { is_chain(nodes, parents, at, length.cells) }
+}
+
+// Every list is a chain that ends in rdf:nil, and every such chain is a list.
+pub spec fn are_just_the_chains(nodes: [Node], parents: [Size?], is_in_list: [Bool]) -> Bool {
+  every position, is_cell in is_in_list { is_cell == starts_chain(nodes, parents, position) }
+}
+
+// Whether `find` should have found this cell, once it has started from this many nodes.
+spec fn is_overlooked(
+  nodes: [Node],
+  parents: [Size?],
+  is_in_list: [Bool],
+  at: Int,
+  starts: Int,
+) -> Bool {
+  is_in_list.get(at) == false
+    and at < parents.size
+    and parents[at] is not none
+    and rest_of(nodes, at) is some(rest)
+    and (is_in_list.get(rest) == true or (at < starts and has_iri(nodes, rest, rdf_nil)))
+}
+
+pub proof fn chain_starts(nodes: [Node], parents: [Size?], at: Int, length: Length) {
+  require is_chain(nodes, parents, at, length.cells)
+  claim starts_chain(nodes, parents, at)
+}
+
+proof fn chain_is_found(nodes: [Node], parents: [Size?], is_in_list: [Bool], at: Int, length: Int) {
+  require is_in_list.size == nodes.size, is_chain(nodes, parents, at, length)
+  require every n in 0..nodes.size { not is_overlooked(nodes, parents, is_in_list, n, nodes.size) }
+  decreases length
+  claim is_in_list.get(at) == true
+
+  if length > 1 and rest_of(nodes, at) is some(rest) {
+    chain_is_found(nodes, parents, is_in_list, rest, length - 1)
   }
 }

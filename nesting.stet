@@ -16,6 +16,7 @@ pub data Layout {
 }
 
 pub fn plan(nodes: [Node], depth_limit: Depth) -> Layout {
+  proved require grouping.is_well_formed(nodes)
   claim result.parents.size == nodes.size
   claim every child, parent in result.parents {
     if parent is some(subject) {
@@ -25,10 +26,13 @@ pub fn plan(nodes: [Node], depth_limit: Depth) -> Layout {
 
   claim has_no_cycle(result.parents)
   claim lists.are_sound(nodes, result.parents, result.is_in_list)
+  claim lists.are_just_the_chains(nodes, result.parents, result.is_in_list)
 
   var candidates = sole_referrers(nodes)
   cut_cycles(nodes, edit candidates)
+  proof referrers_are_sole(nodes, candidates)
   parents = nest_from_top(nodes, candidates, depth_limit)
+  proof referrers_are_sole(nodes, parents)
   Layout { parents, is_in_list: lists.find(nodes, parents) }
 }
 
@@ -37,6 +41,10 @@ fn sole_referrers(nodes: [Node]) -> List<Size?> {
   claim result.size == nodes.size
   claim every position, referrer in result {
     (referrer is not none) == is_referenced_once(nodes, position)
+  }
+
+  claim every position, referrer in result {
+    if referrer is some(subject) { refers_to(nodes, subject, position) }
   }
 
   var referrers = List<Size?>.filled(nodes.size, none), is_seen = List.filled(nodes.size, false)
@@ -98,6 +106,7 @@ fn best_to_label(nodes: [Node], parents: [Size?], start: Size) -> Size {
 // would be goes to the top level, and its own candidates nest inside it there.
 fn nest_from_top(nodes: [Node], candidates: [Size?], depth_limit: Depth) -> List<Size?> {
   require candidates.size == nodes.size
+  proved require grouping.is_well_formed(nodes), are_sole_referrers(nodes, candidates)
   claim result.size == nodes.size
   claim every child, parent in result {
     if parent is some(subject) {
@@ -176,6 +185,17 @@ pub spec fn refers_to(nodes: [Node], subject: Int, object: Int) -> Bool {
   nodes.get(subject) is some(node) and any fact in node.facts { fact.object == object }
 }
 
+// Only its parent refers to a node that has one, and only by one fact.
+pub spec fn are_sole_referrers(nodes: [Node], parents: [Size?]) -> Bool {
+  parents.size == nodes.size and every subject, node in nodes {
+    every j, fact in node.facts {
+      if fact.object < parents.size and parents[fact.object] is some(parent) {
+        parent == subject and every i in 0..j { node.facts[i].object != fact.object }
+      }
+    }
+  }
+}
+
 pub spec data Levels { of: List<Int> }
 
 // If each node can be given a higher level than its parent, then none is inside itself, and going
@@ -188,4 +208,41 @@ pub spec fn rises(parents: [Size?], levels: [Int]) -> Bool {
   levels.size == parents.size and every child, parent in parents {
     if parent is some(above) { above < levels.size and levels[above] < levels[child] }
   }
+}
+
+proof fn referrers_are_sole(nodes: [Node], parents: [Size?]) {
+  require parents.size == nodes.size
+  require every child, parent in parents {
+    if parent is some(subject) {
+      references(nodes, child) == 1 and refers_to(nodes, subject, child)
+    }
+  }
+
+  claim are_sole_referrers(nodes, parents)
+
+  prove every subject, node in nodes {
+    every j, fact in node.facts {
+      if fact.object < parents.size and parents[fact.object] is some(parent) {
+        parent == subject and every i in 0..j { node.facts[i].object != fact.object }
+      }
+    }
+  } by {
+    if fact.object < parents.size and parents[fact.object] is some(parent) {
+      reference_is_sole(nodes, subject, j, parent)
+    }
+  }
+}
+
+proof fn reference_is_sole(nodes: [Node], subject: Int, index: Int, parent: Int) {
+  require 0 <= subject < nodes.size, 0 <= index < nodes[subject].facts.size
+
+  spec facts = nodes[subject].facts
+  spec child = facts[index].object
+
+  require references(nodes, child) == 1, refers_to(nodes, parent, child)
+
+  claim parent == subject, every i in 0..index { facts[i].object != child }
+
+  sum_without(nodes, subject, node => node.facts.count(fact => fact.object == child))
+  count_join(facts[..index], facts[index..], fact => fact.object == child)
 }

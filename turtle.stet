@@ -79,7 +79,7 @@ pub fn Graph.to_turtle(self, depth_limit: Depth = 32) -> Text {
 }
 
 fn Graph.nodes(self) -> List<Node> {
-  claim @is_grouped_as(result)
+  claim @is_grouped_as(result), grouping.is_well_formed(result)
 
   grouping.by_subject(@numbers, @triples)
 }
