@@ -13,6 +13,8 @@ pub data Layout {
   parents: List<Size?>,
   // Whether each node is a cell of a list that's written in parentheses.
   is_in_list: List<Bool>,
+  // How many brackets and lists each node is inside, counting its own.
+  depths: ProofOnly<Levels>,
 }
 
 pub fn plan(nodes: [Node], depth_limit: Depth) -> Layout {
@@ -27,13 +29,13 @@ pub fn plan(nodes: [Node], depth_limit: Depth) -> Layout {
   claim has_no_cycle(result.parents)
   claim lists.are_sound(nodes, result.parents, result.is_in_list)
   claim lists.are_just_the_chains(nodes, result.parents, result.is_in_list)
+  claim is_within_depth(nodes, result, depth_limit)
+  claim are_sole_referrers(nodes, result.parents)
 
   var candidates = sole_referrers(nodes)
   cut_cycles(nodes, edit candidates)
   proof referrers_are_sole(nodes, candidates)
-  parents = nest_from_top(nodes, candidates, depth_limit)
-  proof referrers_are_sole(nodes, parents)
-  Layout { parents, is_in_list: lists.find(nodes, parents) }
+  nest_from_top(nodes, candidates, depth_limit)
 }
 
 // For each anonymous node that's the object of exactly one triple, returns that triple's subject.
@@ -104,17 +106,20 @@ fn best_to_label(nodes: [Node], parents: [Size?], start: Size) -> Size {
 
 // Works down from the top level, and nests each candidate unless it would be too deep. One that
 // would be goes to the top level, and its own candidates nest inside it there.
-fn nest_from_top(nodes: [Node], candidates: [Size?], depth_limit: Depth) -> List<Size?> {
+fn nest_from_top(nodes: [Node], candidates: [Size?], depth_limit: Depth) -> Layout {
   require candidates.size == nodes.size
   proved require grouping.is_well_formed(nodes), are_sole_referrers(nodes, candidates)
-  claim result.size == nodes.size
-  claim every child, parent in result {
+  claim result.parents.size == nodes.size
+  claim every child, parent in result.parents {
     if parent is some(subject) {
-      candidates[child] is not none and refers_to(nodes, subject, child)
+      candidates[child] == subject and refers_to(nodes, subject, child)
     }
   }
 
-  claim has_no_cycle(result)
+  claim has_no_cycle(result.parents)
+  claim lists.are_sound(nodes, result.parents, result.is_in_list)
+  claim lists.are_just_the_chains(nodes, result.parents, result.is_in_list)
+  claim is_within_depth(nodes, result, depth_limit)
 
   may_be_in_list = lists.find(nodes, candidates)
   var parents = List<Size?>.filled(nodes.size, none)
@@ -124,29 +129,38 @@ fn nest_from_top(nodes: [Node], candidates: [Size?], depth_limit: Depth) -> List
   }
 
   spec var levels = nodes.map(_ => 0)
+  spec var depths = nodes.map(_ => 0)
   while pending.pop() is some((parent, parent_depth)) {
     invariant levels.size == nodes.size and rises(parents, levels)
-    invariant every entry in pending { entry.0 < nodes.size and is_placed[entry.0] }
-    invariant every n in 0..nodes.size { is_placed[n] or candidates[n] is not none }
+    invariant depths_fit(nodes, parents, may_be_in_list, depths, depth_limit)
+    invariant is_placed_from_top(nodes, candidates, parents, is_placed)
+    invariant every entry in pending {
+      entry.0 < nodes.size and is_placed[entry.0] and depths[entry.0] == entry.1
+    }
+
     invariant every n in 0..nodes.size {
-      if parents[n] is some(above) {
-        candidates[n] is not none
-          and refers_to(nodes, above, n)
-          and is_placed[n]
-          and is_placed[above]
+      if loose_rest(nodes, parents, may_be_in_list, n) is some(rest) {
+        not is_placed[rest] and any entry in pending { entry.0 == n }
       }
     }
 
-    for fact in nodes[parent].facts {
-      invariant is_placed[parent]
-      invariant every entry in pending { entry.0 < nodes.size and is_placed[entry.0] }
-      invariant every n in 0..nodes.size { is_placed[n] or candidates[n] is not none }
+    for _index, fact in nodes[parent].facts {
+      invariant levels.size == nodes.size and rises(parents, levels)
+      invariant depths_fit(nodes, parents, may_be_in_list, depths, depth_limit)
+      invariant is_placed_from_top(nodes, candidates, parents, is_placed)
+      invariant is_placed[parent] and depths[parent] == parent_depth
+      invariant every entry in pending {
+        entry.0 < nodes.size and is_placed[entry.0] and depths[entry.0] == entry.1
+      }
+
       invariant every n in 0..nodes.size {
-        if parents[n] is some(above) {
-          candidates[n] is not none
-            and refers_to(nodes, above, n)
-            and is_placed[n]
-            and is_placed[above]
+        if loose_rest(nodes, parents, may_be_in_list, n) is some(rest) {
+          not is_placed[rest]
+            and if n == parent {
+              _index < 2
+            } else {
+              any entry in pending { entry.0 == n }
+            }
         }
       }
 
@@ -158,10 +172,20 @@ fn nest_from_top(nodes: [Node], candidates: [Size?], depth_limit: Depth) -> List
       continues_list = may_be_in_list[parent]
         and parents[parent] is not none
         and nodes[fact.predicate].term.is_iri(rdf_rest)
+      prove candidates[child] == parent
+      prove every n in 0..nodes.size {
+        if lists.rest_of(nodes, n) == child { n == parent }
+      }
+
+      prove continues_list
+        == (may_be_in_list[parent]
+          and parents[parent] is not none
+          and lists.rest_of(nodes, parent) == child)
       depth = if continues_list { parent_depth } else { parent_depth + 1 }
       if depth <= depth_limit {
         parents[child] = parent
         spec levels = levels.with_item_at(child, levels[parent] + 1)
+        spec depths = depths.with_item_at(child, depth)
         pending.push((child, depth))
       } else {
         pending.push((child, 0))
@@ -169,7 +193,19 @@ fn nest_from_top(nodes: [Node], candidates: [Size?], depth_limit: Depth) -> List
     }
   }
 
-  parents
+  is_in_list = lists.find(nodes, parents)
+  prove every n in 0..nodes.size {
+    is_in_list[n] == (may_be_in_list[n] and parents[n] is not none)
+  } by {
+    prove every length: lists.Length {
+      lists.is_chain(nodes, parents, n, length.cells)
+        == (parents[n] is not none and lists.is_chain(nodes, candidates, n, length.cells))
+    } by {
+      chain_is_nested_whole(nodes, candidates, parents, may_be_in_list, n, length.cells)
+    }
+  }
+
+  Layout { parents, is_in_list, depths: proof_only(Levels { of: depths }) }
 }
 
 // The number of triples whose object is the node at this position.
@@ -207,6 +243,96 @@ pub spec fn has_no_cycle(parents: [Size?]) -> Bool {
 pub spec fn rises(parents: [Size?], levels: [Int]) -> Bool {
   levels.size == parents.size and every child, parent in parents {
     if parent is some(above) { above < levels.size and levels[above] < levels[child] }
+  }
+}
+
+pub spec fn is_within_depth(nodes: [Node], layout: Layout, depth_limit: Int) -> Bool {
+  depths_fit(nodes, layout.parents, layout.is_in_list, layout.depths.of, depth_limit)
+}
+
+// A nested node is one deeper than its parent, unless it's the next cell of its parent's list.
+pub spec fn depths_fit(
+  nodes: [Node],
+  parents: [Size?],
+  is_in_list: [Bool],
+  depths: [Int],
+  limit: Int,
+) -> Bool {
+  depths.size == parents.size and is_in_list.size == parents.size and every child, depth in depths {
+    0 <= depth <= limit
+      and if parents[child] is some(above) {
+        above < depths.size
+          and depth
+            == depths[above] + Int(
+              not (is_in_list[above]
+                and parents[above] is not none
+                and lists.rest_of(nodes, above) == child)
+            )
+      } else {
+        depth == 0
+      }
+  }
+}
+
+spec fn is_placed_from_top(
+  nodes: [Node],
+  candidates: [Size?],
+  parents: [Size?],
+  is_placed: [Bool],
+) -> Bool {
+  parents.size == candidates.size
+    and is_placed.size == candidates.size
+    and every n, candidate in candidates {
+      (if candidate is some(above) {
+        not is_placed[n] or is_placed.get(above) == true
+      } else {
+        is_placed[n]
+      })
+        and if parents[n] is some(parent) {
+          candidate == parent and refers_to(nodes, parent, n) and is_placed[n]
+        }
+    }
+}
+
+// The next cell of a list, if this cell is nested and that one isn't.
+spec fn loose_rest(nodes: [Node], parents: [Size?], may_be_in_list: [Bool], cell: Int) -> Size? {
+  rest = try lists.rest_of(nodes, cell)
+  are_cells = may_be_in_list.get(cell) == true and may_be_in_list.get(rest) == true
+  if are_cells
+      and parents.size == may_be_in_list.size
+      and parents[cell] is not none
+      and parents[rest] is none {
+    rest
+  } else {
+    none
+  }
+}
+
+proof fn chain_is_nested_whole(
+  nodes: [Node],
+  candidates: [Size?],
+  parents: [Size?],
+  may_be_in_list: [Bool],
+  at: Int,
+  length: Int,
+) {
+  require candidates.size == nodes.size,
+    parents.size == nodes.size,
+    may_be_in_list.size == nodes.size,
+    0 <= at < nodes.size
+  require every n, parent in parents { parent is none or candidates[n] is not none }
+  require lists.are_just_the_chains(nodes, candidates, may_be_in_list)
+  require every n in 0..nodes.size { loose_rest(nodes, parents, may_be_in_list, n) is none }
+  decreases length
+  claim lists.is_chain(nodes, parents, at, length)
+    == (parents[at] is not none and lists.is_chain(nodes, candidates, at, length))
+
+  if length > 1 and lists.rest_of(nodes, at) is some(rest) and rest < nodes.size {
+    chain_is_nested_whole(nodes, candidates, parents, may_be_in_list, rest, length - 1)
+    if lists.is_chain(nodes, candidates, at, length) {
+      lists.chain_starts(nodes, candidates, at, lists.Length { cells: length })
+      lists.chain_starts(nodes, candidates, rest, lists.Length { cells: length - 1 })
+    }
   }
 }
 
