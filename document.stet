@@ -32,9 +32,14 @@ pub fn write(nodes: [Node], tokens: [Token]) -> Text {
         column += spellings[position].char_count()
       }
       :mark(mark) => {
-        text.add(mark)
-        column += mark.size
+        text.add(mark.text)
+        column += mark.text.size
       }
+      :open_bracket(_) => {
+        text.push('[')
+        column += 1
+      }
+      :cell(_) => {}
     }
   }
 
@@ -47,7 +52,9 @@ fn unbroken_width(tokens: [Token], spellings: [Text]) -> Int {
   for token in tokens {
     match token {
       :term(position) => width += spellings[position].char_count()
-      :mark(mark) => width += mark.size
+      :mark(mark) => width += mark.text.size
+      :open_bracket(_) => width += 1
+      :cell(_) => {}
       :line(_) | :gap(_) => break
     }
   }

@@ -4,7 +4,7 @@ import ./grouping { Node, has_iri }
 import ./nesting { are_sole_referrers }
 import ./terms { rdf_first, rdf_nil, rdf_rest }
 
-pub data Cell { item: Size, rest: Size }
+pub data Cell { position: Size, item: Size, rest: Size }
 
 // Returns none unless the node has one rdf:first, one rdf:rest and no other facts.
 pub fn cell_at(nodes: [Node], position: Size) -> Cell? {
@@ -14,7 +14,7 @@ pub fn cell_at(nodes: [Node], position: Size) -> Cell? {
   [first, rest] = nodes[position].facts else return none
   if not nodes[first.predicate].term.is_iri(rdf_first) { return none }
   if not nodes[rest.predicate].term.is_iri(rdf_rest) { return none }
-  Cell { item: first.object, rest: rest.object }
+  Cell { position, item: first.object, rest: rest.object }
 }
 
 // Says of each node whether it's a cell of a list: it's nested, and its rest is rdf:nil or another
@@ -71,12 +71,12 @@ pub fn find(nodes: [Node], parents: [Size?]) -> List<Bool> {
   is_in_list
 }
 
-// Returns the items of a list that `find` has found.
-pub fn items(nodes: [Node], head: Size) -> List<Size> {
-  var found = List<Size>(), at = head
+// Returns the cells of a list that `find` has found.
+pub fn cells(nodes: [Node], head: Size) -> List<Cell> {
+  var found = List<Cell>(), at = head
   while not nodes[at].term.is_iri(rdf_nil) {
     cell = cell_at(nodes, at) else panic("a list has only cells, up to its rdf:nil")
-    found.push(cell.item)
+    found.push(cell)
     at = cell.rest
   }
 

@@ -5,11 +5,26 @@ import ./lists
 import ./nesting { Layout }
 import ./terms { rdf_nil, rdf_type }
 
+pub table Mark  | text: Str {
+  space         | " "
+  has_type      | "a"
+  comma         | ","
+  semicolon     | " ;"
+  period        | " ."
+  close_bracket | "]"
+  open_list     | "("
+  close_list    | ")"
+}
+
 pub type Token =
   // The term of the node at this position.
   | term(Size)
-  // Punctuation or a keyword.
-  | mark(Str)
+  // The "[" that stands for the anonymous node at this position.
+  | open_bracket(Size)
+  // The next item of a list belongs to the cell at this position. This has no text, but lets a
+  // claim say which node a reader's new cell is.
+  | cell(Size)
+  | mark(Mark)
   // A new line, indented by this many levels.
   | line(Size)
   // A space, or such a line if what follows wouldn't fit on this one.
@@ -36,26 +51,32 @@ fn Outline.is_nested(self, position: Size) -> Bool { @layout.parents[position] i
 
 fn Outline.add_statement(edit self, subject: Size, needs_no_label: Bool) {
   if not @tokens.is_empty() { @tokens.push(:line(0)) }
-  @tokens.extend([if needs_no_label { :mark("[]") } else { :term(subject) }, :mark(" ")])
+  if needs_no_label {
+    @tokens.extend([:open_bracket(subject), :mark(:close_bracket)])
+  } else {
+    @tokens.push(:term(subject))
+  }
+
+  @tokens.push(:mark(:space))
   @add_facts(subject, 1)
-  @tokens.extend([:mark(" ."), :line(0)])
+  @tokens.extend([:mark(:period), :line(0)])
 }
 
 // Each predicate after the first starts a new line, and is followed by all of its objects.
 // allow(may-not-terminate): A layout has no cycle, and nests no deeper than its depth limit.
 fn Outline.add_facts(edit self, subject: Size, indent: Size) {
   for run_index, run in @nodes[subject].facts.chunks_by(fact => fact.predicate) {
-    if run_index > 0 { @tokens.extend([:mark(" ;"), :line(indent)]) }
+    if run_index > 0 { @tokens.extend([:mark(:semicolon), :line(indent)]) }
     predicate = run[0].predicate
     @tokens.push(
-      if @nodes[predicate].term.is_iri(rdf_type) { :mark("a") } else { :term(predicate) }
+      if @nodes[predicate].term.is_iri(rdf_type) { :mark(:has_type) } else { :term(predicate) }
     )
 
     for index, fact in run {
       if index == 0 {
-        @tokens.push(:mark(" "))
+        @tokens.push(:mark(:space))
       } else {
-        @tokens.extend([:mark(","), :gap(indent + 1)])
+        @tokens.extend([:mark(:comma), :gap(indent + 1)])
       }
 
       @add_object(fact.object, indent)
@@ -65,40 +86,47 @@ fn Outline.add_facts(edit self, subject: Size, indent: Size) {
 
 fn Outline.add_object(edit self, object: Size, indent: Size) {
   if @layout.is_in_list[object] {
-    @add_list(lists.items(@nodes, object), indent)
+    @add_list(object, indent)
   } else if @is_nested(object) {
     @add_brackets(object, indent)
   } else if @nodes[object].term.is_iri(rdf_nil) {
-    @tokens.push(:mark("()"))
+    @tokens.extend([:mark(:open_list), :mark(:close_list)])
   } else {
     @tokens.push(:term(object))
   }
 }
 
 // If any item is nested, each gets a line of its own.
-fn Outline.add_list(edit self, items: [Size], indent: Size) {
-  is_flat = not items.any(item => @is_nested(item))
-  @tokens.push(:mark("("))
-  for item in items {
-    @tokens.push(if is_flat { :gap(indent + 1) } else { :line(indent + 1) })
-    @add_object(item, indent + 1)
+fn Outline.add_list(edit self, head: Size, indent: Size) {
+  cells = lists.cells(@nodes, head)
+  is_flat = not cells.any(cell => @is_nested(cell.item))
+  @tokens.push(:mark(:open_list))
+  for cell in cells {
+    @tokens.extend([
+      if is_flat { :gap(indent + 1) } else { :line(indent + 1) },
+      :cell(cell.position),
+    ])
+    @add_object(cell.item, indent + 1)
   }
 
-  @tokens.extend([if is_flat { :mark(" ") } else { :line(indent) }, :mark(")")])
+  @tokens.extend([if is_flat { :mark(:space) } else { :line(indent) }, :mark(:close_list)])
 }
 
 fn Outline.add_brackets(edit self, node: Size, indent: Size) {
+  @tokens.push(:open_bracket(node))
   match @nodes[node].facts {
-    [] => @tokens.push(:mark("[]"))
+    [] => {}
     [only] if not @is_nested(only.object) => {
-      @tokens.push(:mark("[ "))
+      @tokens.push(:mark(:space))
       @add_facts(node, indent)
-      @tokens.push(:mark(" ]"))
+      @tokens.push(:mark(:space))
     }
     else => {
-      @tokens.extend([:mark("["), :line(indent + 1)])
+      @tokens.push(:line(indent + 1))
       @add_facts(node, indent + 1)
-      @tokens.extend([:line(indent), :mark("]")])
+      @tokens.push(:line(indent))
     }
   }
+
+  @tokens.push(:mark(:close_bracket))
 }
