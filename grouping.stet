@@ -197,6 +197,17 @@ pub spec fn is_well_formed(nodes: [Node]) -> Bool {
     and first_is_before_rest(nodes)
 }
 
+// No subject is a literal, and every predicate is an IRI.
+pub spec fn terms_fit_their_places(nodes: [Node]) -> Bool {
+  every node in nodes {
+    every fact in node.facts {
+      node.term is :iri(_) | :blank(_)
+        and fact.predicate < nodes.size
+        and nodes[fact.predicate].term is :iri(_)
+    }
+  }
+}
+
 pub spec fn facts_are_in_range(nodes: [Node]) -> Bool {
   every node in nodes {
     every fact in node.facts { fact.predicate < nodes.size and fact.object < nodes.size }

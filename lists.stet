@@ -73,14 +73,34 @@ pub fn find(nodes: [Node], parents: [Size?]) -> List<Bool> {
 
 // Returns the cells of a list that `find` has found.
 pub fn cells(nodes: [Node], head: Size) -> List<Cell> {
+  claim are_linked(nodes, head, result)
+  claim has_iri(nodes, result.last()?.rest else head, rdf_nil)
+
   var found = List<Cell>(), at = head
   while not nodes[at].term.is_iri(rdf_nil) {
+    invariant are_linked(nodes, head, found), at == (found.last()?.rest else head)
+
     cell = cell_at(nodes, at) else panic("a list has only cells, up to its rdf:nil")
     found.push(cell)
     at = cell.rest
   }
 
   found
+}
+
+pub spec fn are_linked(nodes: [Node], head: Size, chain: [Cell]) -> Bool {
+  every index, cell in chain {
+    cell.position == (if index == 0 { head } else { chain[index - 1].rest })
+      and describes(nodes, cell)
+      and not has_iri(nodes, cell.position, rdf_nil)
+  }
+}
+
+pub spec fn describes(nodes: [Node], cell: Cell) -> Bool {
+  nodes.get(cell.position) is some(node)
+    and node.facts is [first, rest]
+    and first.object == cell.item
+    and rest.object == cell.rest
 }
 
 // Parentheses state a first and a rest for each cell, and end in rdf:nil. Any other fact about a

@@ -19,18 +19,9 @@ pub data Layout {
 
 pub fn plan(nodes: [Node], depth_limit: Depth) -> Layout {
   proved require grouping.is_well_formed(nodes)
-  claim result.parents.size == nodes.size
-  claim every child, parent in result.parents {
-    if parent is some(subject) {
-      is_referenced_once(nodes, child) and refers_to(nodes, subject, child)
-    }
-  }
-
-  claim has_no_cycle(result.parents)
-  claim lists.are_sound(nodes, result.parents, result.is_in_list)
+  claim is_sound(nodes, result)
   claim lists.are_just_the_chains(nodes, result.parents, result.is_in_list)
-  claim is_within_depth(nodes, result, depth_limit)
-  claim are_sole_referrers(nodes, result.parents)
+  claim every depth in result.depths.of { depth <= depth_limit }
 
   var candidates = sole_referrers(nodes)
   cut_cycles(nodes, edit candidates)
@@ -119,7 +110,8 @@ fn nest_from_top(nodes: [Node], candidates: [Size?], depth_limit: Depth) -> Layo
   claim has_no_cycle(result.parents)
   claim lists.are_sound(nodes, result.parents, result.is_in_list)
   claim lists.are_just_the_chains(nodes, result.parents, result.is_in_list)
-  claim is_within_depth(nodes, result, depth_limit)
+  claim are_depths(nodes, result.parents, result.is_in_list, result.depths.of)
+  claim every depth in result.depths.of { depth <= depth_limit }
 
   may_be_in_list = lists.find(nodes, candidates)
   var parents = List<Size?>.filled(nodes.size, none)
@@ -132,7 +124,8 @@ fn nest_from_top(nodes: [Node], candidates: [Size?], depth_limit: Depth) -> Layo
   spec var depths = nodes.map(_ => 0)
   while pending.pop() is some((parent, parent_depth)) {
     invariant levels.size == nodes.size and rises(parents, levels)
-    invariant depths_fit(nodes, parents, may_be_in_list, depths, depth_limit)
+    invariant are_depths(nodes, parents, may_be_in_list, depths)
+    invariant every n in 0..nodes.size { depths[n] <= depth_limit }
     invariant is_placed_from_top(nodes, candidates, parents, is_placed)
     invariant every entry in pending {
       entry.0 < nodes.size and is_placed[entry.0] and depths[entry.0] == entry.1
@@ -146,7 +139,8 @@ fn nest_from_top(nodes: [Node], candidates: [Size?], depth_limit: Depth) -> Layo
 
     for _index, fact in nodes[parent].facts {
       invariant levels.size == nodes.size and rises(parents, levels)
-      invariant depths_fit(nodes, parents, may_be_in_list, depths, depth_limit)
+      invariant are_depths(nodes, parents, may_be_in_list, depths)
+      invariant every n in 0..nodes.size { depths[n] <= depth_limit }
       invariant is_placed_from_top(nodes, candidates, parents, is_placed)
       invariant is_placed[parent] and depths[parent] == parent_depth
       invariant every entry in pending {
@@ -208,6 +202,22 @@ fn nest_from_top(nodes: [Node], candidates: [Size?], depth_limit: Depth) -> Layo
   Layout { parents, is_in_list, depths: proof_only(Levels { of: depths }) }
 }
 
+pub spec fn is_sound(nodes: [Node], layout: Layout) -> Bool {
+  are_sole_referrers(nodes, layout.parents)
+    and has_no_cycle(layout.parents)
+    and lists.are_sound(nodes, layout.parents, layout.is_in_list)
+    and are_depths(nodes, layout.parents, layout.is_in_list, layout.depths.of)
+    and every child, parent in layout.parents {
+      if parent is some(subject) {
+        is_referenced_once(nodes, child) and refers_to(nodes, subject, child)
+      }
+    }
+}
+
+pub spec fn Layout.nests(self, position: Int) -> Bool {
+  0 <= position < @parents.size and @parents[position] is not none
+}
+
 // The number of triples whose object is the node at this position.
 pub spec fn references(nodes: [Node], position: Int) -> Int {
   nodes.sum(node => node.facts.count(fact => fact.object == position))
@@ -242,35 +252,24 @@ pub spec fn has_no_cycle(parents: [Size?]) -> Bool {
 
 pub spec fn rises(parents: [Size?], levels: [Int]) -> Bool {
   levels.size == parents.size and every child, parent in parents {
-    if parent is some(above) { above < levels.size and levels[above] < levels[child] }
+    if parent is some(above) { above < levels.size and 0 <= levels[above] < levels[child] }
   }
 }
 
-pub spec fn is_within_depth(nodes: [Node], layout: Layout, depth_limit: Int) -> Bool {
-  depths_fit(nodes, layout.parents, layout.is_in_list, layout.depths.of, depth_limit)
-}
-
 // A nested node is one deeper than its parent, unless it's the next cell of its parent's list.
-pub spec fn depths_fit(
-  nodes: [Node],
-  parents: [Size?],
-  is_in_list: [Bool],
-  depths: [Int],
-  limit: Int,
-) -> Bool {
+pub spec fn are_depths(nodes: [Node], parents: [Size?], is_in_list: [Bool], depths: [Int]) -> Bool {
   depths.size == parents.size and is_in_list.size == parents.size and every child, depth in depths {
-    0 <= depth <= limit
-      and if parents[child] is some(above) {
-        above < depths.size
-          and depth
-            == depths[above] + Int(
-              not (is_in_list[above]
-                and parents[above] is not none
-                and lists.rest_of(nodes, above) == child)
-            )
-      } else {
-        depth == 0
-      }
+    if parents[child] is some(above) {
+      above < depths.size
+        and depth
+          == depths[above] + Int(
+            not (is_in_list[above]
+              and parents[above] is not none
+              and lists.rest_of(nodes, above) == child)
+          )
+    } else {
+      depth == 0
+    }
   }
 }
 

@@ -80,8 +80,18 @@ pub fn Graph.to_turtle(self, depth_limit: Depth = 32) -> Text {
 
 fn Graph.nodes(self) -> List<Node> {
   claim @is_grouped_as(result), grouping.is_well_formed(result)
+  claim grouping.terms_fit_their_places(result)
 
-  grouping.by_subject(@numbers, @triples)
+  nodes = grouping.by_subject(@numbers, @triples)
+  prove every subject, node in nodes {
+    every fact in node.facts {
+      not node.term.is_literal() and nodes[fact.predicate].term is :iri(_)
+    }
+  } by {
+    prove grouping.is_fact(nodes, subject, fact.predicate, fact.object)
+  }
+
+  nodes
 }
 
 fn number_of(edit numbers: Map<Term, Size>, term: Term) -> Size {
