@@ -2,6 +2,7 @@
 
 part string_proofs
 
+import ./grammar
 import ./terms { xsd }
 
 const exponent_marks = ascii_set("eE")
@@ -9,6 +10,8 @@ const exponent_marks = ascii_set("eE")
 // Whether Turtle reads this text, without quotes, as a literal of this datatype. The text is never
 // tidied to make it so, since "1" and "1.0" are different literals even if their values are equal.
 pub fn can_be_bare(text: Str, datatype: Str) -> Bool {
+  claim result == grammar.is_bare_literal(text, datatype)
+
   name = datatype.strip_prefix(xsd) else return false
   match name {
     "boolean" => text == "true" or text == "false"
@@ -19,18 +22,30 @@ pub fn can_be_bare(text: Str, datatype: Str) -> Bool {
   }
 }
 
-fn is_integer(text: Str) -> Bool { is_digits(unsigned(text)) }
+fn is_integer(text: Str) -> Bool {
+  claim result == grammar.is_integer(text)
+
+  is_digits(unsigned(text))
+}
 
 fn is_decimal(text: Str) -> Bool {
+  claim result == grammar.is_decimal(text)
+
   (whole, fraction) = unsigned(text).cut('.')
   (whole.is_empty() or is_digits(whole)) and fraction is some(part) and is_digits(part)
 }
 
 fn is_double(text: Str) -> Bool {
+  claim result == grammar.is_double(text)
+
   (mantissa, exponent) = text.cut_in(exponent_marks)
-  (is_integer(mantissa.trim_suffix(".")) or is_decimal(mantissa))
-    and exponent is some(part)
-    and is_integer(part)
+  is_mantissa(mantissa) and exponent is some(part) and is_integer(part)
+}
+
+fn is_mantissa(text: Str) -> Bool {
+  claim result == grammar.is_mantissa(text)
+
+  is_integer(text.trim_suffix(".")) or is_decimal(text)
 }
 
 fn unsigned(text: Str) -> Str { text.strip_prefix("+") else text.trim_prefix("-") }
