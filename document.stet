@@ -1,6 +1,7 @@
 // Turns an outline into text.
 
 import codec
+import ./grammar
 import ./grouping { Node }
 import ./literals
 import ./names
@@ -101,8 +102,21 @@ fn spelling(term: Term, chosen: Prefixes) -> Text {
 // Keeps a simple label as it is. Any other is written in hex after "x.0", and since a simple label
 // has no dot, two nodes never end up with the same one.
 fn safe_label(label: Str) -> Text {
+  claim grammar.is_label(result)
+  claim label_behind(result) == label.bytes
+
+  proof codec.hex_digits_match_bytes(label)
   is_simple =
     label.get(0) is some(first) and first != '-' and label.bytes.all(c => label_characters.has(c))
 
   if is_simple { label } else { "x.0{codec.hex(label)}" }
+}
+
+// Undoes `safe_label`, which could not be done if two labels had one spelling.
+pub spec fn label_behind(spelled: [u8]) -> List<u8>? {
+  if spelled is ['x', '.', '0', ..] { codec.hex_decoded(spelled[3..]) } else { spelled }
+}
+
+pub proof fn labels_stay_apart(one: Str, other: Str) {
+  claim (safe_label(one) == safe_label(other)) == (one == other)
 }

@@ -44,3 +44,41 @@ spec fn after_sign(text: [u8]) -> [u8] {
 pub spec fn are_digits(text: [u8]) -> Bool {
   every c in text { c is '0'..='9' }
 }
+
+// BLANK_NODE_LABEL after its "_:", in ASCII: (PN_CHARS_U | [0-9]) ((PN_CHARS | '.')* PN_CHARS)?
+pub spec fn is_label(text: [u8]) -> Bool {
+  text.size > 0
+    and text[0] is not '-' | '.'
+    and text[text.size - 1] != '.'
+    and every c in text { is_letter(c) or c is '0'..='9' | '_' | '-' | '.' }
+}
+
+// PN_LOCAL: (PN_CHARS_U | [0-9] | PERCENT) ((PN_CHARS | '.' | PERCENT)* (PN_CHARS | PERCENT))?
+pub spec fn is_local_name(text: [u8]) -> Bool {
+  text.size > 0 and text[text.size - 1] != '.' and has_local_characters(text, true)
+}
+
+pub spec fn has_local_characters(text: [u8], is_at_start: Bool) -> Bool {
+  decreases text.size
+
+  if text.size == 0 { return true }
+  if not utf8_whole(text, 0) { return false }
+  code = utf8_point(text, 0)
+  is_allowed = is_base_character(code)
+    or text[0] is '_' | '0'..='9'
+    or (text is ['%', high, low, ..] and is_hex_digit(high) and is_hex_digit(low))
+    or (not is_at_start
+      and (text[0] is '-' | '.' or code is 0xb7 | 0x300..=0x36f | 0x203f..=0x2040))
+  is_allowed and has_local_characters(text[utf8_width(text[0])..], false)
+}
+
+// PN_CHARS_BASE
+spec fn is_base_character(code: Int) -> Bool {
+  code is 0x41..=0x5a | 0x61..=0x7a | 0xc0..=0xd6 | 0xd8..=0xf6 | 0xf8..=0x2ff | 0x370..=0x37d
+    or code is 0x37f..=0x1fff | 0x200c..=0x200d | 0x2070..=0x218f | 0x2c00..=0x2fef
+    or code is 0x3001..=0xd7ff | 0xf900..=0xfdcf | 0xfdf0..=0xfffd | 0x10000..=0xeffff
+}
+
+spec fn is_hex_digit(c: u8) -> Bool { c is '0'..='9' | 'a'..='f' | 'A'..='F' }
+
+spec fn is_letter(c: u8) -> Bool { c is 'a'..='z' | 'A'..='Z' }

@@ -1,8 +1,14 @@
 // Turtle's grammar for the part of a prefixed name that follows the colon.
 
+import ./grammar
+
 // Splits an IRI into a namespace and a local name, or returns none if it's best written in full.
 // Turtle can escape more in a local name, but `ex:a\(b\)` is harder to read than the IRI.
 pub fn split(iri: Str) -> (Str, Str)? {
+  claim if result is some((namespace, local)) {
+    namespace.bytes + local.bytes == iri.bytes and grammar.is_local_name(local)
+  }
+
   last = try iri.bytes.find_last_where(c => c is '#' | '/' | ':')
   (namespace, local) = (iri[..last + 1], iri[last + 1..])
 
@@ -14,10 +20,15 @@ pub fn split(iri: Str) -> (Str, Str)? {
 
 // PN_LOCAL, apart from its colons and backslashes.
 fn is_local_name(local: Str) -> Bool {
+  claim result == grammar.is_local_name(local)
+
   if local.is_empty() or local.ends_with(".") { return false }
 
   var rest = local, is_first = true
   while rest.next_char() is some(c) {
+    invariant grammar.has_local_characters(local, true)
+      == grammar.has_local_characters(rest, is_first)
+
     is_allowed = if c == '%' {
       rest.size >= 2 and rest.bytes[..2].all(digit => digit.to_digit(16) is not none)
     } else {
