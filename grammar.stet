@@ -45,6 +45,26 @@ pub spec fn are_digits(text: [u8]) -> Bool {
   every c in text { c is '0'..='9' }
 }
 
+// LANGTAG after its "@": [a-zA-Z]+ ('-' [a-zA-Z0-9]+)*
+pub spec fn is_language_tag(text: [u8]) -> Bool {
+  text.size > 0 and every at, c in text {
+    match c {
+      '-' => 0 < at < text.size - 1 and text[at + 1] != '-'
+      '0'..='9' => text[..at].has('-')
+      else => is_letter(c)
+    }
+  }
+}
+
+// RFC 3986's scheme and its colon. A reader would resolve any other IRI against a base of its own.
+pub spec fn is_absolute(iri: [u8]) -> Bool {
+  any colon in 1..iri.size {
+    iri[colon] == ':'
+      and is_letter(iri[0])
+      and every c in iri[..colon] { is_letter(c) or c is '0'..='9' | '+' | '-' | '.' }
+  }
+}
+
 // BLANK_NODE_LABEL after its "_:", in ASCII: (PN_CHARS_U | [0-9]) ((PN_CHARS | '.')* PN_CHARS)?
 pub spec fn is_label(text: [u8]) -> Bool {
   text.size > 0

@@ -1,5 +1,7 @@
 // The values that triples are made of, and which of them Turtle can state.
 
+import ./grammar
+
 pub const rdf_type = "http://www.w3.org/1999/02/22-rdf-syntax-ns#type"
 pub const rdf_first = "http://www.w3.org/1999/02/22-rdf-syntax-ns#first"
 pub const rdf_rest = "http://www.w3.org/1999/02/22-rdf-syntax-ns#rest"
@@ -68,6 +70,13 @@ pub fn triple_problem(subject: Term, predicate: Str, object: Term) -> Problem? {
     is_contained(subject) and fits_in_brackets(predicate) and is_contained(object)
   }
 
+  // Nothing is refused that Turtle can state.
+  claim (result is none)
+    == (subject is :iri(_) | :blank(_)
+      and can_be_written(subject)
+      and is_writable_iri(predicate)
+      and can_be_written(object))
+
   if subject.is_literal() { return :literal_subject }
   term_problem(subject) else iri_problem(predicate) else term_problem(object)
 }
@@ -88,6 +97,8 @@ fn iri_problem(iri: Str) -> Problem? {
 }
 
 fn has_scheme(iri: [u8]) -> Bool {
+  claim result == grammar.is_absolute(iri)
+
   iri.first() is some(first)
     and first.is_letter()
     and iri.get(iri.skip(0, scheme_characters)) == ':'
@@ -95,6 +106,9 @@ fn has_scheme(iri: [u8]) -> Bool {
 
 // Turtle's LANGTAG is letters, and then any number of parts such as "-GB" or "-1996".
 fn is_language_tag(tag: [u8]) -> Bool {
+  claim result == grammar.is_language_tag(tag)
+
+  proof parts_are_not_empty(tag)
   tag.all(c => c.is_letter() or c.is_digit() or c == '-')
     and tag.cut('-').0.all(c => c.is_letter())
     and tag.split('-').all(part => not part.is_empty())
@@ -102,6 +116,19 @@ fn is_language_tag(tag: [u8]) -> Bool {
 
 pub spec fn is_canonical(term: Term) -> Bool {
   term is not :typed(_, "http://www.w3.org/2001/XMLSchema#string")
+}
+
+pub spec fn can_be_written(term: Term) -> Bool {
+  match term {
+    :iri(iri) => is_writable_iri(iri)
+    :typed(_, datatype) => is_writable_iri(datatype) and datatype != rdf_lang_string
+    :tagged(_, tag) => grammar.is_language_tag(tag)
+    :blank(_) | :string(_) => true
+  }
+}
+
+pub spec fn is_writable_iri(iri: [u8]) -> Bool {
+  fits_in_brackets(iri) and grammar.is_absolute(iri)
 }
 
 pub spec fn is_contained(term: Term) -> Bool {
@@ -117,4 +144,15 @@ pub spec fn fits_in_brackets(iri: [u8]) -> Bool {
   every c in iri {
     c is not 0..=0x20 | '<' | '>' | '"' | '{' | '}' | '|' | '^' | '`' | '\\'
   }
+}
+
+proof fn parts_are_not_empty(tag: [u8]) {
+  decreases tag.size
+  claim (every part in tag.parts('-') { part.size > 0 }) == has_hyphens_apart(tag)
+
+  if tag.find('-') is some(at) { parts_are_not_empty(tag[at + 1..]) }
+}
+
+spec fn has_hyphens_apart(tag: [u8]) -> Bool {
+  tag.size > 0 and every at, c in tag { c != '-' or (0 < at < tag.size - 1 and tag[at + 1] != '-') }
 }

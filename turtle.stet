@@ -18,7 +18,7 @@ pub type Graph { numbers: Map<Term, Size>, triples: Set<(Size, Size, Size)> }
   claim every triple in @triples {
     triple.0 < @numbers.size and triple.1 < @numbers.size and triple.2 < @numbers.size
   }
-  claim every term, _ in @numbers { terms.is_canonical(term) }
+  claim every term, _ in @numbers { terms.is_canonical(term) and terms.can_be_written(term) }
   claim every triple in @triples {
     not @numbers.entry_list()[triple.0].key.is_literal()
       and @numbers.entry_list()[triple.1].key is :iri(_)
