@@ -73,6 +73,11 @@ pub spec fn is_label(text: [u8]) -> Bool {
     and every c in text { is_letter(c) or c is '0'..='9' | '_' | '-' | '.' }
 }
 
+// PN_PREFIX, with only ASCII letters and digits.
+pub spec fn is_prefix_name(text: [u8]) -> Bool {
+  text.size > 0 and is_letter(text[0]) and every c in text { is_letter(c) or c is '0'..='9' }
+}
+
 // PN_LOCAL: (PN_CHARS_U | [0-9] | PERCENT) ((PN_CHARS | '.' | PERCENT)* (PN_CHARS | PERCENT))?
 pub spec fn is_local_name(text: [u8]) -> Bool {
   text.size > 0 and text[text.size - 1] != '.' and has_local_characters(text, true)

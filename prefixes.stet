@@ -1,5 +1,6 @@
 // Chooses which namespaces get a prefix, and what to call each.
 
+import ./grammar
 import ./names
 
 const customary_names = Map<Text, Text>.of_pairs([
@@ -27,19 +28,63 @@ const filler_words: List<Text> = ["http", "https", "www", "ns", "id"]
 const max_stem_size = 10
 
 // The name of each namespace that has a prefix.
-pub type Prefixes { names: Map<Text, Text> }
+pub type Prefixes { pub readonly names: Map<Text, Text> }
+  claim are_usable(@names)
 
 // `uses` says how many times the document has a name from each namespace.
 pub fn choose(uses: Map<Text, Size>) -> Prefixes {
+  claim every namespace, name in result.names {
+    uses.get(namespace) is some(count) and is_shorter_with(name, namespace, count)
+  }
+
+  // A namespace goes without a prefix only if the name that was left for it wouldn't save space.
+  claim every namespace, count in uses {
+    result.names.has(namespace)
+      or is_not_worth_naming(result.names, stem_for(namespace), namespace, count)
+  }
+
   // If two namespaces want the same name, the busier one gets it, and the other a number after it.
   var candidates = uses.entry_list()
   candidates.sort_by(entry => (-entry.value, entry.key[..]))
 
   var chosen = Map<Text, Text>(), stem_counts = Map<Text, Int>()
-  for candidate in candidates {
+  prove every candidate in candidates { uses.get(candidate.key) == candidate.value }
+  prove every namespace, count in uses {
+    any candidate in candidates { candidate.key == namespace and candidate.value == count }
+  }
+
+  prove every j in 0..candidates.size {
+    every i in 0..j { candidates[i].key != candidates[j].key }
+  }
+
+  for _done, candidate in candidates {
+    invariant are_usable(chosen)
+    invariant every namespace, name in chosen {
+      uses.get(namespace) is some(count) and is_shorter_with(name, namespace, count)
+    }
+
+    invariant every i in _done..candidates.size { not chosen.has(candidates[i].key) }
+    invariant every _, name in chosen {
+      any stem, count in stem_counts { stem.bytes == stem_of(name) and number_of(name) <= count }
+    }
+
+    invariant every stem, count in stem_counts {
+      count == 0 or (count > 0 and is_taken(chosen, with_number(stem, count)))
+    }
+
+    invariant every i in 0.._done {
+      chosen.has(candidates[i].key)
+        or is_not_worth_naming(
+          chosen,
+          stem_for(candidates[i].key),
+          candidates[i].key,
+          candidates[i].value,
+        )
+    }
+
     stem = stem_for(candidate.key)
     edit earlier = stem_counts.get_or_insert(stem, 0)
-    name = if earlier == 0 { stem } else { "{stem}{earlier + 1}" }
+    name = numbered(stem, earlier + 1)
     if saves_space(name, candidate.key, candidate.value) {
       chosen[candidate.key] = name
       earlier += 1
@@ -49,8 +94,20 @@ pub fn choose(uses: Map<Text, Size>) -> Prefixes {
   Prefixes { names: chosen }
 }
 
+// A name comes apart into its stem and its number, so no other pair gives the same one.
+fn numbered(stem: Str, number: Int) -> Text {
+  proved require is_stem(stem), number >= 1
+  claim result.bytes == with_number(stem, number), grammar.is_prefix_name(result)
+  claim stem_of(result) == stem.bytes, number_of(result) == number
+
+  proof int_reads_back(number, 0)
+  if number == 1 { stem } else { "{stem}{number}" }
+}
+
 // Each prefix also has to pay for the blank line below the declarations, as it may be the only one.
 fn saves_space(name: Str, namespace: Str, uses: Size) -> Bool {
+  claim result == is_shorter_with(name, namespace, uses)
+
   saved_by_each = (namespace.size + "<>".size) - (name.size + ":".size)
   uses * saved_by_each > declaration(name, namespace).size + "\n".size
 }
@@ -59,6 +116,8 @@ fn declaration(name: Str, namespace: Str) -> Text { "@prefix {name}: <{namespace
 
 // A stem has only letters, so with a number after it, it's never another namespace's name.
 fn stem_for(namespace: Str) -> Text {
+  claim is_stem(result)
+
   if customary_names.get(namespace) is some(name) { return name }
 
   // A host says the most with its first word, and a path with its last.
@@ -76,6 +135,8 @@ fn stem_for(namespace: Str) -> Text {
 }
 
 fn telling_words(text: Str) -> List<Text> {
+  claim every word in result { is_stem(word) }
+
   text.bytes
     .split_where(c => not c.is_letter())
     .map(word => word.first_items(max_stem_size).utf8_lossy().lower_ascii())
@@ -96,3 +157,48 @@ pub fn Prefixes.spelling(self, iri: Str) -> Text {
     "<{iri}>"
   }
 }
+
+// Each name is one that Turtle allows, and stands for only one namespace.
+pub spec fn are_usable(chosen: Map<Text, Text>) -> Bool {
+  every namespace, name in chosen {
+    grammar.is_prefix_name(name)
+      and every other, other_name in chosen { other == namespace or other_name != name }
+  }
+}
+
+spec fn is_shorter_with(name: [u8], namespace: [u8], uses: Int) -> Bool {
+  (directive(name, namespace) + "\n").size + uses * (name + ":").size
+    < uses * ("<" + namespace + ">").size
+}
+
+spec fn directive(name: [u8], namespace: [u8]) -> [u8] {
+  "@prefix " + name + ": <" + namespace + "> .\n"
+}
+
+spec fn is_not_worth_naming(
+  chosen: Map<Text, Text>,
+  stem: [u8],
+  namespace: [u8],
+  uses: Int,
+) -> Bool {
+  any rivals: Int {
+    (rivals == 0 or is_taken(chosen, with_number(stem, rivals)))
+      and not is_shorter_with(with_number(stem, rivals + 1), namespace, uses)
+  }
+}
+
+spec fn is_taken(chosen: Map<Text, Text>, name: [u8]) -> Bool {
+  any _, taken in chosen { taken.bytes == name }
+}
+
+spec fn is_stem(word: [u8]) -> Bool {
+  word.size > 0 and every c in word { c is 'a'..='z' }
+}
+
+spec fn with_number(stem: [u8], number: Int) -> [u8] {
+  if number == 1 { stem } else { stem + signed_decimal(number) }
+}
+
+spec fn stem_of(name: [u8]) -> [u8] { name[..name.find_where(c => c is '0'..='9') else name.size] }
+
+spec fn number_of(name: [u8]) -> Int { parsed_int(name[stem_of(name).size..]) else 1 }
