@@ -3,21 +3,32 @@
 import codec
 import ./grammar
 import ./grouping { Node }
-import ./literals
+import ./literals { in_quotes }
 import ./names
 import ./outline { Token }
 import ./prefixes { Prefixes }
-import ./terms { Term }
+import ./terms { Term, can_be_written, is_writable_iri }
 
 const line_width = 100
 const indentation = "  "
 const label_characters = ascii_set_where(c => c.is_letter() or c.is_digit() or c is '_' | '-')
 
 pub fn write(nodes: [Node], tokens: [Token]) -> Text {
+  proved require every node in nodes { can_be_written(node.term) }
+  claim is_text_of(result, nodes, tokens)
+
   chosen = prefixes.choose(namespace_uses(nodes, tokens))
   spellings = nodes.map(node => spelling(node.term, chosen))
   var text = chosen.header(), column = 0
+  spec header = text.bytes
+  spec var pieces: List<List<u8>> = []
+  prove spellings.size == nodes.size,
+    every position, node in nodes { spells(spellings[position], node.term, chosen) }
   for index, token in tokens {
+    invariant pieces.size == index, text.bytes == header + pieces.flat_map(piece => piece)
+    invariant every i, piece in pieces { is_piece_for(piece, tokens[i], nodes, chosen) }
+
+    spec before = text.bytes
     match token {
       :gap(_) if column + 1 + unbroken_width(tokens[index + 1..], spellings) <= line_width => {
         text.push(' ')
@@ -25,7 +36,12 @@ pub fn write(nodes: [Node], tokens: [Token]) -> Text {
       }
       :line(indent) | :gap(indent) => {
         text.push('\n')
-        for _ in 0..indent { text.add(indentation) }
+        for _ in 0..indent {
+          invariant before.is_prefix_of(text.bytes), is_white_space(text.bytes[before.size..])
+
+          text.add(indentation)
+        }
+
         column = indent * indentation.size
       }
       :term(position) => {
@@ -42,8 +58,13 @@ pub fn write(nodes: [Node], tokens: [Token]) -> Text {
       }
       :cell(_) => {}
     }
+
+    spec piece = text.bytes[before.size..]
+    prove text.bytes == before + piece, is_piece_for(piece, token, nodes, chosen)
+    spec pieces = pieces + [piece]
   }
 
+  prove is_made_of(text, Parts { chosen, header, pieces }, nodes, tokens)
   text
 }
 
@@ -66,6 +87,9 @@ fn unbroken_width(tokens: [Token], spellings: [Text]) -> Int {
 // Counts from the outline and not from the triples, since an IRI that's never spelled out, or only
 // once for many triples, doesn't make a prefix worth more.
 fn namespace_uses(nodes: [Node], tokens: [Token]) -> Map<Text, Size> {
+  proved require every node in nodes { can_be_written(node.term) }
+  claim every namespace, _ in result { is_writable_iri(namespace) }
+
   var term_uses = List<Size>.filled(nodes.size, 0), uses = Map<Text, Size>()
   for token in tokens {
     if token is :term(position) { term_uses[position] += 1 }
@@ -89,6 +113,8 @@ fn spelled_iri(term: Term) -> Str? {
 }
 
 fn spelling(term: Term, chosen: Prefixes) -> Text {
+  claim if can_be_written(term) { spells(result, term, chosen) }
+
   match term {
     :iri(iri) => chosen.spelling(iri)
     :blank(label) => "_:{safe_label(label)}"
@@ -110,6 +136,62 @@ fn safe_label(label: Str) -> Text {
     label.get(0) is some(first) and first != '-' and label.bytes.all(c => label_characters.has(c))
 
   if is_simple { label } else { "x.0{codec.hex(label)}" }
+}
+
+pub spec data Parts { chosen: Prefixes, header: List<u8>, pieces: List<List<u8>> }
+
+// The text is some declarations, and then a piece for each token, and nothing else.
+pub spec fn is_text_of(text: [u8], nodes: [Node], tokens: [Token]) -> Bool {
+  any parts: Parts { is_made_of(text, parts, nodes, tokens) }
+}
+
+spec fn is_made_of(text: [u8], parts: Parts, nodes: [Node], tokens: [Token]) -> Bool {
+  text == parts.header + parts.pieces.flat_map(piece => piece)
+    and parts.chosen.are_declared_by(parts.header)
+    and prefixes.are_usable(parts.chosen.names)
+    and (every namespace, _ in parts.chosen.names { is_writable_iri(namespace) })
+    and parts.pieces.size == tokens.size
+    and every index, piece in parts.pieces {
+      is_piece_for(piece, tokens[index], nodes, parts.chosen)
+    }
+}
+
+spec fn is_piece_for(piece: [u8], token: Token, nodes: [Node], chosen: Prefixes) -> Bool {
+  match token {
+    :term(position) => position < nodes.size and spells(piece, nodes[position].term, chosen)
+    :open_bracket(_) => piece == "["
+    :cell(_) => piece == ""
+    :mark(:has_type) => piece == "a"
+    :mark(:comma) => piece == ","
+    :mark(:semicolon) => piece == " ;"
+    :mark(:period) => piece == " ."
+    :mark(:close_bracket) => piece == "]"
+    :mark(:open_list) => piece == "("
+    :mark(:close_list) => piece == ")"
+    :mark(:space) | :line(_) | :gap(_) => is_white_space(piece)
+  }
+}
+
+spec fn is_white_space(text: [u8]) -> Bool {
+  text.size > 0 and every c in text { c is ' ' | '\n' }
+}
+
+// Whether Turtle's grammar takes the text for this term.
+spec fn spells(text: [u8], term: Term, chosen: Prefixes) -> Bool {
+  match term {
+    :iri(iri) => chosen.spells(text, iri)
+    :blank(label) => text is ['_', ':', ..]
+      and grammar.is_label(text[2..])
+      and label_behind(text[2..]) == label.bytes
+    :string(value) => text == in_quotes(value)
+    :tagged(value, tag) =>
+      text == in_quotes(value) + "@" + tag.bytes and grammar.is_language_tag(tag)
+    :typed(value, datatype) => {
+      start = in_quotes(value) + "^^"
+      (text == value.bytes and grammar.is_bare_literal(value, datatype))
+        or (start.is_prefix_of(text) and chosen.spells(text[start.size..], datatype))
+    }
+  }
 }
 
 // Undoes `safe_label`, which could not be done if two labels had one spelling.

@@ -54,13 +54,13 @@ fn is_digits(text: Str) -> Bool { not text.is_empty() and text.bytes.all(c => c.
 
 // Returns the text in double quotes, on one line.
 pub fn quoted(text: Str) -> Text {
-  claim result.bytes == ['"'] + text.bytes.flat_map(escaped) + ['"']
+  claim result.bytes == in_quotes(text)
 
   quoted_bytes(text).into_text() else panic("escapes only put ASCII in place of ASCII")
 }
 
 fn quoted_bytes(text: [u8]) -> List<u8> {
-  claim result == ['"'] + text.flat_map(escaped) + ['"']
+  claim result == in_quotes(text)
 
   var out: List<u8> = ['"']
   for byte in text {
@@ -92,6 +92,9 @@ fn hex_digit(value: u8) -> u8 {
 
   if value < 10 { '0' + value } else { 'A' + (value - 10) }
 }
+
+// `string_reads_back` proves that Turtle reads this as the text.
+pub spec fn in_quotes(text: [u8]) -> [u8] { ['"'] + text.flat_map(escaped) + ['"'] }
 
 pub spec fn escaped(byte: u8) -> [u8] {
   match byte {

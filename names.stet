@@ -1,6 +1,7 @@
 // Turtle's grammar for the part of a prefixed name that follows the colon.
 
 import ./grammar
+import ./terms { is_writable_iri }
 
 // Splits an IRI into a namespace and a local name, or returns none if it's best written in full.
 // Turtle can escape more in a local name, but `ex:a\(b\)` is harder to read than the IRI.
@@ -8,6 +9,8 @@ pub fn split(iri: Str) -> (Str, Str)? {
   claim if result is some((namespace, local)) {
     namespace.bytes + local.bytes == iri.bytes and grammar.is_local_name(local)
   }
+
+  claim if result is some((namespace, _)) and is_writable_iri(iri) { is_writable_iri(namespace) }
 
   last = try iri.bytes.find_last_where(c => c is '#' | '/' | ':')
   (namespace, local) = (iri[..last + 1], iri[last + 1..])

@@ -2,6 +2,7 @@
 
 import ./grammar
 import ./names
+import ./terms { is_writable_iri }
 
 const customary_names = Map<Text, Text>.of_pairs([
   ("http://purl.org/dc/elements/1.1/", "dc"),
@@ -145,17 +146,54 @@ fn telling_words(text: Str) -> List<Text> {
 
 // Returns the lines that begin the document, in order of their names.
 pub fn Prefixes.header(self) -> Text {
+  claim @are_declared_by(result)
+
   if @names.is_empty() { return "" }
   by_name = @names.entry_list().sorted_by(entry => entry.value[..])
-  by_name.map(entry => declaration(entry.value, entry.key)).join("") + "\n"
+  lines = by_name.map(entry => declaration(entry.value, entry.key))
+  header = lines.join("") + "\n"
+  prove @are_declared_as(header, Declarations {
+    entries: by_name,
+    lines: lines.map(line => line.bytes),
+  })
+
+  header
 }
 
 pub fn Prefixes.spelling(self, iri: Str) -> Text {
+  claim if is_writable_iri(iri) { @spells(result, iri) }
+
   if names.split(iri) is some((namespace, local)) and @names.get(namespace) is some(name) {
     "{name}:{local}"
   } else {
     "<{iri}>"
   }
+}
+
+// Whether a reader who has seen these prefixes declared takes the text for this IRI.
+pub spec fn Prefixes.spells(self, text: [u8], iri: [u8]) -> Bool {
+  (text == "<" + iri + ">" and is_writable_iri(iri)) or any namespace, name in @names {
+    namespace.bytes.is_prefix_of(iri)
+      and grammar.is_local_name(iri[namespace.size..])
+      and text == name.bytes + ":" + iri[namespace.size..]
+  }
+}
+
+pub spec data Declarations { entries: List<MapEntry<Text, Text>>, lines: List<List<u8>> }
+
+// The header declares each prefix once, in any order, and says nothing else.
+pub spec fn Prefixes.are_declared_by(self, header: [u8]) -> Bool {
+  if @names.is_empty() {
+    header == ""
+  } else {
+    any order: Declarations { @are_declared_as(header, order) }
+  }
+}
+
+spec fn Prefixes.are_declared_as(self, header: [u8], order: Declarations) -> Bool {
+  is_permutation(order.entries, @names.entry_list())
+    and order.lines == order.entries.map(entry => directive(entry.value, entry.key))
+    and header == order.lines.join("") + "\n"
 }
 
 // Each name is one that Turtle allows, and stands for only one namespace.

@@ -81,6 +81,7 @@ pub fn Graph.to_turtle(self, depth_limit: Depth = 32) -> Text {
 fn Graph.nodes(self) -> List<Node> {
   claim @is_grouped_as(result), grouping.is_well_formed(result)
   claim grouping.terms_fit_their_places(result)
+  claim every node in result { terms.can_be_written(node.term) }
 
   nodes = grouping.by_subject(@numbers, @triples)
   prove every subject, node in nodes {
