@@ -4,8 +4,10 @@ pub module
 
 import ./document
 import ./grouping { Node }
-import ./nesting
-import ./outline
+import ./lists
+import ./nesting { Layout }
+import ./outline { Token }
+import ./reading
 import ./terms { canonical, triple_problem }
 
 pub type Term = terms.Term
@@ -74,8 +76,17 @@ pub fn Graph.add(edit self, subject: Term, predicate: Str, object: Term) fails P
 // statement of its own. Otherwise a long chain would be indented without end, and would overflow a
 // reader's stack.
 pub fn Graph.to_turtle(self, depth_limit: Depth = 32) -> Text {
+  claim any stages: Stages {
+    @is_stated_by(result, stages) and is_well_laid_out(stages, depth_limit)
+  }
+
   nodes = @nodes()
-  document.write(nodes, outline.of_graph(nodes, nesting.plan(nodes, depth_limit)))
+  layout = nesting.plan(nodes, depth_limit)
+  tokens = outline.of_graph(nodes, layout)
+  text = document.write(nodes, tokens)
+  spec stages = Stages { nodes, layout, tokens }
+  prove @is_stated_by(text, stages) and is_well_laid_out(stages, depth_limit)
+  text
 }
 
 fn Graph.nodes(self) -> List<Node> {
@@ -98,6 +109,27 @@ fn Graph.nodes(self) -> List<Node> {
 fn number_of(edit numbers: Map<Term, Size>, term: Term) -> Size {
   next = numbers.size
   numbers.get_or_insert(term, next)
+}
+
+spec data Stages { nodes: List<Node>, layout: Layout, tokens: List<Token> }
+
+// The text spells tokens that state each of the graph's triples once, and nothing else.
+spec fn Graph.is_stated_by(self, text: [u8], stages: Stages) -> Bool {
+  document.is_text_of(text, stages.nodes, stages.tokens)
+    and reading.states_exactly(stages.nodes, reading.read(stages.nodes, stages.tokens))
+    and @is_grouped_as(stages.nodes)
+    and grouping.facts_are_in_range(stages.nodes)
+    and grouping.terms_fit_their_places(stages.nodes)
+}
+
+// Those tokens keep the rules for grouping, nesting, lists and depth.
+spec fn is_well_laid_out(stages: Stages, depth_limit: Int) -> Bool {
+  reader = reading.read(stages.nodes, stages.tokens)
+  (every subject in reader.subjects { reader.subjects.count_of(subject) == 1 })
+    and outline.follows(stages.nodes, stages.layout, reader)
+    and nesting.is_sound(stages.nodes, stages.layout)
+    and lists.are_just_the_chains(stages.nodes, stages.layout.parents, stages.layout.is_in_list)
+    and every node in reader.unnamed { node.depth <= depth_limit }
 }
 
 // Each term has one node, and the nodes' facts are just the graph's triples.
