@@ -12,7 +12,7 @@ pub data Node { term: Term, facts: List<Fact> = [] }
 pub fn by_subject(numbers: Map<Term, Size>, triples: Set<(Size, Size, Size)>) -> List<Node> {
   proved require is_numbering(numbers), are_numbered(triples, numbers.size)
   claim has_each_term_once(result, numbers)
-  claim is_well_formed(result)
+  claim is_well_formed(result), terms_are_in_order(result)
   claim has_just_these_facts(result, numbers, triples)
 
   var nodes = List<Node>()
@@ -35,7 +35,7 @@ fn add_nodes(edit nodes: List<Node>, numbers: Map<Term, Size>) -> List<Size> {
   }
 
   claim is_shuffle(result)
-  claim first_is_before_rest(nodes)
+  claim first_is_before_rest(nodes), terms_are_in_order(nodes)
 
   var entries = numbers.entry_list()
   entries.sort_by(entry => sort_key(entry.key))
@@ -213,6 +213,14 @@ pub spec fn facts_are_in_range(nodes: [Node]) -> Bool {
     every fact in node.facts { fact.predicate < nodes.size and fact.object < nodes.size }
   }
 }
+
+pub spec fn terms_are_in_order(nodes: [Node]) -> Bool {
+  every j in 0..nodes.size {
+    every i in 0..j { sorts_before(nodes[i].term, nodes[j].term) }
+  }
+}
+
+pub spec fn sorts_before(one: Term, other: Term) -> Bool { sort_key(one) < sort_key(other) }
 
 // The order is strict, so no fact is there twice.
 pub spec fn facts_are_in_order(nodes: [Node]) -> Bool {

@@ -2,6 +2,8 @@
 
 pub module
 
+part order_proofs
+
 import ./document
 import ./grouping { Node }
 import ./lists
@@ -24,6 +26,9 @@ pub type Graph { numbers: Map<Term, Size>, triples: Set<(Size, Size, Size)> }
   claim every triple in @triples {
     not @numbers.entry_list()[triple.0].key.is_literal()
       and @numbers.entry_list()[triple.1].key is :iri(_)
+  }
+  claim every number in 0..@numbers.size {
+    any triple in @triples { mentions(triple, number) }
   }
 
 pub fn Graph.new() -> Graph {
@@ -67,6 +72,16 @@ pub fn Graph.add(edit self, subject: Term, predicate: Str, object: Term) fails P
   subject_number = number_of(edit @numbers, subject)
   predicate_number = number_of(edit @numbers, :iri(predicate))
   object_number = number_of(edit @numbers, canonical(object))
+
+  // Older terms keep their numbers, and a new term's number is in none of the older triples.
+  prove every term: Term {
+    if (old @numbers).get(term) is some(number) {
+      @numbers.get(term) == number
+    } else {
+      (@numbers.get(term) else @numbers.size) >= (old @numbers).size
+    }
+  }
+
   @triples.add((subject_number, predicate_number, object_number))
 }
 
@@ -90,7 +105,7 @@ pub fn Graph.to_turtle(self, depth_limit: Depth = 32) -> Text {
 }
 
 fn Graph.nodes(self) -> List<Node> {
-  claim @is_grouped_as(result), grouping.is_well_formed(result)
+  claim @is_grouped_as(result), grouping.is_well_formed(result), @is_sorted_as(result)
   claim grouping.terms_fit_their_places(result)
   claim every node in result { terms.can_be_written(node.term) }
 
@@ -155,4 +170,8 @@ spec fn Graph.has_nodes_in(self, nodes: [Node]) -> Bool {
         and any node in nodes { node.term == canonical(object) }
     }
   }
+}
+
+spec fn mentions(triple: (Size, Size, Size), number: Int) -> Bool {
+  triple.0 == number or triple.1 == number or triple.2 == number
 }
