@@ -131,7 +131,6 @@ fn safe_label(label: Str) -> Text {
   claim grammar.is_label(result)
   claim label_behind(result) == label.bytes
 
-  proof codec.hex_digits_match_bytes(label)
   is_simple =
     label.get(0) is some(first) and first != '-' and label.bytes.all(c => label_characters.has(c))
 

@@ -52,14 +52,6 @@ fn add_nodes(edit nodes: List<Node>, numbers: Map<Term, Size>) -> List<Size> {
     numbers.get(entry.key) == entry.value and entry.value < sorted.size
   }
 
-  prove every j in 0..sorted.size {
-    every i in 0..j { sorted[i].value != sorted[j].value }
-  }
-
-  prove every term, number in numbers {
-    any entry in sorted { entry.key == term and entry.value == number }
-  }
-
   var positions = List<Size>.filled(entries.size, 0)
   for at, entry in take entries {
     invariant nodes.size == at and positions.size == sorted.size

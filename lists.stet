@@ -57,10 +57,6 @@ pub fn find(nodes: [Node], parents: [Size?]) -> List<Bool> {
   }
 
   prove every n in 0..nodes.size { is_in_list[n] == starts_chain(nodes, parents, n) } by {
-    if is_in_list[n] {
-      chain_starts(nodes, parents, n, Length { cells: lengths[n] })
-    }
-
     prove every length: Length {
       if is_chain(nodes, parents, n, length.cells) { is_in_list[n] }
     } by {
@@ -170,11 +166,6 @@ spec fn is_overlooked(
     and parents[at] is not none
     and rest_of(nodes, at) is some(rest)
     and (is_in_list.get(rest) == true or (at < starts and has_iri(nodes, rest, rdf_nil)))
-}
-
-pub proof fn chain_starts(nodes: [Node], parents: [Size?], at: Int, length: Length) {
-  require is_chain(nodes, parents, at, length.cells)
-  claim starts_chain(nodes, parents, at)
 }
 
 proof fn chain_is_found(nodes: [Node], parents: [Size?], is_in_list: [Bool], at: Int, length: Int) {

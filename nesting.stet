@@ -123,9 +123,6 @@ fn nest_from_top(nodes: [Node], candidates: [Size?], depth_limit: Depth) -> Layo
   spec var levels = nodes.map(_ => 0)
   spec var depths = nodes.map(_ => 0)
   while pending.pop() is some((parent, parent_depth)) {
-    invariant levels.size == nodes.size and rises(parents, levels)
-    invariant are_depths(nodes, parents, may_be_in_list, depths)
-    invariant every n in 0..nodes.size { depths[n] <= depth_limit }
     invariant is_placed_from_top(nodes, candidates, parents, is_placed)
     invariant every entry in pending {
       entry.0 < nodes.size and is_placed[entry.0] and depths[entry.0] == entry.1
@@ -328,10 +325,6 @@ proof fn chain_is_nested_whole(
 
   if length > 1 and lists.rest_of(nodes, at) is some(rest) and rest < nodes.size {
     chain_is_nested_whole(nodes, candidates, parents, may_be_in_list, rest, length - 1)
-    if lists.is_chain(nodes, candidates, at, length) {
-      lists.chain_starts(nodes, candidates, at, lists.Length { cells: length })
-      lists.chain_starts(nodes, candidates, rest, lists.Length { cells: length - 1 })
-    }
   }
 }
 
@@ -344,30 +337,4 @@ proof fn referrers_are_sole(nodes: [Node], parents: [Size?]) {
   }
 
   claim are_sole_referrers(nodes, parents)
-
-  prove every subject, node in nodes {
-    every j, fact in node.facts {
-      if fact.object < parents.size and parents[fact.object] is some(parent) {
-        parent == subject and every i in 0..j { node.facts[i].object != fact.object }
-      }
-    }
-  } by {
-    if fact.object < parents.size and parents[fact.object] is some(parent) {
-      reference_is_sole(nodes, subject, j, parent)
-    }
-  }
-}
-
-proof fn reference_is_sole(nodes: [Node], subject: Int, index: Int, parent: Int) {
-  require 0 <= subject < nodes.size, 0 <= index < nodes[subject].facts.size
-
-  spec facts = nodes[subject].facts
-  spec child = facts[index].object
-
-  require references(nodes, child) == 1, refers_to(nodes, parent, child)
-
-  claim parent == subject, every i in 0..index { facts[i].object != child }
-
-  sum_without(nodes, subject, node => node.facts.count(fact => fact.object == child))
-  count_join(facts[..index], facts[index..], fact => fact.object == child)
 }

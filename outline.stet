@@ -52,7 +52,8 @@ pub fn of_graph(nodes: [Node], layout: Layout) -> List<Token> {
   var outline = Outline { nodes, layout }
   for subject, node in nodes {
     invariant identical(outline.nodes, nodes), identical(outline.layout, layout)
-    invariant outline.follows_layout(), outline.is_between_statements()
+
+    // The earlier top-level nodes have had their facts stated, and no nested node is owed any.
     invariant has_statements_up_to(nodes, layout, outline.reader(), subject)
 
     if node.facts.is_empty() or outline.is_nested(subject) { continue }

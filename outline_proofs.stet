@@ -144,13 +144,8 @@ proof fn is_stated_once(
       and nodes[parent].facts.first_where(fact => fact.object == node) is some(link) {
     above = Triple { subject: parent, predicate: link.predicate, object: node }
     is_stated_once(nodes, layout, reader, levels, above)
-    prove every stated in reader.triples { is_true(nodes, stated) } by {
-      prove reader.triples.count_of(stated) > 0
-      prove debt(nodes, layout, reader.triples, stated) == 0 or is_true(nodes, stated)
-    }
 
     prove every stated in reader.triples { (stated.object == node) == (stated == above) }
-    prove times_as_object(reader.triples, node) == reader.triples.count_of(above)
   }
 }
 
@@ -165,9 +160,7 @@ proof fn nodes_are_kept_apart(nodes: [Node], layout: Layout, tokens: [Token]) {
 
   claim reading.keeps_nodes_apart(nodes, reader)
 
-  prove every stated in reader.triples { is_true(nodes, stated) } by {
-    prove reader.triples.count_of(stated) > 0
-  }
+  prove every stated in reader.triples { is_true(nodes, stated) }
 
   prove every one in reader.unnamed {
     reader.unnamed.count(other => other.node == one.node) == 1

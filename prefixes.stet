@@ -101,7 +101,6 @@ fn numbered(stem: Str, number: Int) -> Text {
   claim result.bytes == with_number(stem, number), grammar.is_prefix_name(result)
   claim stem_of(result) == stem.bytes, number_of(result) == number
 
-  proof int_reads_back(number, 0)
   if number == 1 { stem } else { "{stem}{number}" }
 }
 
