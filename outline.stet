@@ -137,6 +137,7 @@ fn Outline.add_facts(edit self, subject: Size, indent: Size) {
   }
 }
 
+// `previous` is the predicate of the subject's last fact, if it has had one.
 fn Outline.lead_to_object(edit self, predicate: Size, previous: Size?, indent: Size) {
   proved require @follows_layout(), @awaits_fact(previous)
   proved require @nodes.get(predicate) is some(node) and node.term is :iri(_)

@@ -212,6 +212,7 @@ spec fn directive(name: [u8], namespace: [u8]) -> [u8] {
   "@prefix " + name + ": <" + namespace + "> .\n"
 }
 
+// Some number after the stem is no higher than its rivals make it, and still gives too long a name.
 spec fn is_not_worth_naming(
   chosen: Map<Text, Text>,
   stem: [u8],

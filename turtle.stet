@@ -22,11 +22,15 @@ pub type Graph { numbers: Map<Term, Size>, triples: Set<(Size, Size, Size)> }
   claim every triple in @triples {
     triple.0 < @numbers.size and triple.1 < @numbers.size and triple.2 < @numbers.size
   }
+
+  // It holds only what Turtle can state.
   claim every term, _ in @numbers { terms.is_canonical(term) and terms.can_be_written(term) }
   claim every triple in @triples {
     not @numbers.entry_list()[triple.0].key.is_literal()
       and @numbers.entry_list()[triple.1].key is :iri(_)
   }
+
+  // It has no term that's in no triple.
   claim every number in 0..@numbers.size {
     any triple in @triples { mentions(triple, number) }
   }
@@ -91,6 +95,8 @@ pub fn Graph.add(edit self, subject: Term, predicate: Str, object: Term) fails P
 // statement of its own. Otherwise a long chain would be indented without end, and would overflow a
 // reader's stack.
 pub fn Graph.to_turtle(self, depth_limit: Depth = 32) -> Text {
+  // The document states exactly the graph's triples, and keeps the rules for nesting and lists.
+  // That a reader cuts the text into these same tokens is only tested.
   claim any stages: Stages {
     @is_stated_by(result, stages) and is_well_laid_out(stages, depth_limit)
   }
