@@ -5,7 +5,12 @@
 
 import ./grouping { Node, has_iri, is_fact }
 import ./outline { Mark, Token }
-import ./terms { rdf_first, rdf_nil, rdf_rest, rdf_type }
+
+// These aren't the writer's constants, so that a slip in one of those breaks the proof.
+const rdf_type = "http://www.w3.org/1999/02/22-rdf-syntax-ns#type"
+const rdf_first = "http://www.w3.org/1999/02/22-rdf-syntax-ns#first"
+const rdf_rest = "http://www.w3.org/1999/02/22-rdf-syntax-ns#rest"
+const rdf_nil = "http://www.w3.org/1999/02/22-rdf-syntax-ns#nil"
 
 pub spec data Triple { subject: Int, predicate: Int, object: Int }
 
