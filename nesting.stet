@@ -6,8 +6,8 @@ import ./grouping { Node }
 import ./lists
 import ./terms { rdf_rest }
 
-// How many brackets and parentheses may be open at once. Writing recurses, so the stack sets the
-// upper limit.
+// How many brackets and lists a node may be inside. Writing recurses, so the stack sets the upper
+// limit.
 pub type Depth = Int where 0 <= it <= 256
 
 pub data Layout {

@@ -123,6 +123,10 @@ test "a list is one level deep, however long it is" {
   expect on_one_line("s p _a, _a first _b, _a rest nil, _b q o", 1) == "s p ( _:b ) . _:b q o ."
 }
 
+test "an empty list, or a subject's empty brackets, adds no depth" {
+  expect on_one_line("_a p nil", 0) == "[] p () ."
+}
+
 test "a list with a nested item has a line for each" {
   expect written("s q o, s r _a, _a first x, _a rest _b, _b first _c, _b rest nil, _c p o, _c q o")
     == """
@@ -146,6 +150,19 @@ test "a run of objects moves to a new line rather than pass 100 characters" {
       graph_of(objects.map(object => Triple { subject: :iri("e:s"), predicate: "e:pp", object }))
     expect graph.to_turtle() == "<e:s> <e:pp> \"a\",{separator}\"{long}\" .\n"
   }
+}
+
+test "brackets count toward a line's 100 characters" {
+  for (size, separator) in [(78, " "), (79, "\n    ")] {
+    long = "e:" + "x".repeat(size)
+    expect with_objects([:iri(long), :blank("a")]) == "<e:s> <e:p> <{long}>,{separator}[] .\n"
+    expect with_objects([:blank("a"), :string(long)]) == "<e:s> <e:p> [],{separator}\"{long}\" .\n"
+  }
+}
+
+fn with_objects(objects: [Term]) -> Text {
+  graph_of(objects.map(object => Triple { subject: :iri("e:s"), predicate: "e:p", object }))
+    .to_turtle()
 }
 
 test "a long list fills its lines" {
