@@ -4,6 +4,7 @@
 - **Is a node on a cycle ever nested?** SPEC.md says "nesting closes no cycle". We read that as: one node of the cycle keeps its label, and the others nest inside it, as in `_:a :knows [ :knows _:a ]`.
 - **Is the clean end of a chain a list, when an earlier cell has another fact?** We say yes, since that end is a chain too. The earlier cells are written out with `rdf:first` and `rdf:rest`.
 - **Are `"x"@en-GB` and `"x"@en-gb` distinct?** RDF's versions differ. We keep both as they were given, so that nothing is lost under either reading.
+- **Should the language tags `base` and `prefix` be refused?** Turtle leaves it open whether `"x"@base` is valid, and neither is a registered language. We accept both, since they fit its grammar for tags.
 
 ## Rules that must always hold
 1. A reader gets back exactly the distinct triples that I added: none lost, none invented, none twice.
@@ -21,6 +22,7 @@
 - An anonymous node that nothing refers to is written `[]`. The node of a cycle that keeps its label is the first that isn't a list cell, if there is one.
 - A label of ASCII letters, digits, `_` and `-` is kept, unless it's empty or starts with `-`. Any other is written as `x.0` and its bytes in hex.
 - `rdf:nil` as an object is written `()`. A list's head that's shared, or that nothing refers to, is written out with `rdf:first` and `rdf:rest`.
+- Neither that `()` nor a subject's `[]` counts toward `depth_limit`, since nothing is inside them.
 - A literal's text is never changed, or checked against its datatype. An integer, a decimal, a double or a Boolean loses its quotes only if Turtle reads it back with the same text and type.
 - IRIs are compared and written exactly as they were given.
 - A string stays on one line, with its ASCII control characters escaped. Runs of objects and list items wrap at 100 characters.

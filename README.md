@@ -49,17 +49,34 @@ demo/main.stet is a longer example, with a list.
 A million triples take about a second to add and write, and about 600 MB at most.
 
 ## What's proved
-- A successful `add` gives the graph that triple and no other, and loses none. A refused one changes nothing.
-- An IRI or a language tag that `add` accepts has no character that could end it early.
-- Quoting is exact: by Turtle's grammar, a quoted string reads back as its text and ends where it should, whatever it holds.
-- A node is chosen for nesting only if it's anonymous and exactly one triple refers to it, and no node is ever inside itself.
-- A chain is chosen as a list only if each cell is such a node, has one `rdf:first` and one `rdf:rest` and no other facts, and the chain ends in `rdf:nil`.
+These hold for every graph and depth limit, whenever the call returns.
 
-The last two are about the layout that's planned for the grouped triples. Grouping them, and turning that layout into text, are only tested.
+**Adding**
+- A successful `add` gives the graph that triple and no other, and loses none. A refused one changes nothing.
+- `add` refuses just the triples that are listed above.
+
+**The document** (the claim on `to_turtle`)
+- The text is its prefix declarations, then the spellings of a list of tokens, and nothing else. Each term is followed by white space or a comma.
+- By Turtle's grammar, those tokens state each of the graph's triples once, and no other. No subject has two statements, and a node that's written without a label is anonymous and is written in only one place.
+- Each IRI, prefixed name, label, language tag and bare number or Boolean is one that the grammar allows, and stands for its term. A quoted string reads back as its text and ends where it should, whatever it holds.
+- Two labels never get one spelling, and two namespaces never get one prefix.
+- Two graphs with the same triples give the same text, in whatever order those were added.
+
+**Nesting and lists**
+- A node is nested only if it's anonymous and exactly one triple refers to it, and no node is ever inside itself.
+- A node starts a list if, and only if, it starts a chain that ends in `rdf:nil`, in which each cell is nested and has one `rdf:first`, one `rdf:rest` and no other facts.
+- No nested node is inside more than `depth_limit` brackets or lists, counting its own.
+
+**Prefixes**
+- Given how often each namespace is used, every prefix saves more bytes than its declaration takes. A namespace goes without one only if its name, with any number that its rivals call for, wouldn't. Counting the uses is only tested.
+
+"Turtle's grammar" here is our own copy of the part that the writer uses: reading.stet for statements, grammar.stet and string_proofs.stet for terminals, and `spells` in document.stet for what a term's text means.
 
 ## What's only tested
-- The document states exactly the distinct triples, and is the same in whatever order they were added. The tests write generated graphs and read them back with a separate reader that follows the W3C grammar. No other project's parser has read the output yet.
-- Every prefix makes the document shorter, and names, labels and numbers are spelled as Turtle requires.
-- Nodes do nest, and chains do fold, where the rules and the depth limit allow.
-- `add` refuses just the triples that are listed above.
-- Graphs of a million triples, including one long chain, cycle or list, are written without a panic (test/large.stet). Indexes are checked at run time.
+The tests write generated graphs of up to some hundreds of triples, which mix chains, cycles, lists and damaged lists with awkward terms and rival namespaces. They read each document back with a separate reader that follows the W3C grammar. No other project's parser has read the output yet.
+
+- A reader cuts the text into the same tokens that the writer joined. The proofs cover each token's spelling and what the tokens state, but, apart from strings, not where a reader finds their ends.
+- A node is nested wherever the rules and the depth limit allow, so a clean chain's cells are nested and it does fold. A cycle keeps only the label that it needs.
+- In the finished text, every prefix saves space and is used wherever it can be, and none that would save space is missing.
+- Fixed examples check what prefixes are called, the sort order, indentation and wrapping.
+- `to_turtle` finishes without a panic, even for a million triples in one long chain, cycle or list (test/large.stet). Indexes are checked at run time.
