@@ -64,7 +64,7 @@ These hold for every graph and depth limit, whenever the call returns.
 
 **Nesting and lists**
 - A node is nested only if it's anonymous and exactly one triple refers to it, and no node is ever inside itself.
-- A node starts a list if, and only if, it starts a chain that ends in `rdf:nil`, in which each cell is nested and has one `rdf:first`, one `rdf:rest` and no other facts.
+- A node is written as a cell of a list if, and only if, it starts a chain that ends in `rdf:nil`, in which each cell is nested and has one `rdf:first`, one `rdf:rest` and no other facts.
 - No nested node is inside more than `depth_limit` brackets or lists, counting its own.
 
 **Prefixes**
