@@ -76,6 +76,12 @@ test "a language tag has to follow Turtle's grammar" {
   expect graph.size() == 4
 }
 
+test "a language tag that a reader may take for a directive is refused" {
+  var graph = Graph.new()
+  expect graph.add(ann, name, :tagged("a", each("base", "prefix"))) fails :bad_language(_)
+  expect graph.to_turtle() == ""
+}
+
 test "a problem names what was refused" {
   expect "{Problem.relative_iri("ann")}".contains("<ann>")
   expect "{Problem.forbidden_character("a:b c")}".contains("<a:b c>")
