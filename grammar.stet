@@ -45,8 +45,16 @@ pub spec fn are_digits(text: [u8]) -> Bool {
   every c in text { c is '0'..='9' }
 }
 
-// LANGTAG after its "@": [a-zA-Z]+ ('-' [a-zA-Z0-9]+)*
+// Whether every reader takes "@" and this text for a tag. One that cuts its tokens before it parses
+// finds a keyword wherever it stands.
 pub spec fn is_language_tag(text: [u8]) -> Bool {
+  fits_tag_pattern(text) and not begins_directive("@" + text)
+}
+
+spec fn begins_directive(token: [u8]) -> Bool { token == "@base" or token == "@prefix" }
+
+// LANGTAG after its "@": [a-zA-Z]+ ('-' [a-zA-Z0-9]+)*
+spec fn fits_tag_pattern(text: [u8]) -> Bool {
   text.size > 0 and every at, c in text {
     match c {
       '-' => 0 < at < text.size - 1 and text[at + 1] != '-'

@@ -6,6 +6,7 @@ import turtle { Term }
 
 pub const rdf = "http://www.w3.org/1999/02/22-rdf-syntax-ns#"
 pub const xsd = "http://www.w3.org/2001/XMLSchema#"
+pub const keywords: List<Text> = ["@base", "@prefix", "BASE", "PREFIX", "a", "true", "false"]
 
 pub data Triple { subject: Term, predicate: Text, object: Term }
 
@@ -217,7 +218,14 @@ fn language(edit input: Scanner) -> Text {
   var part: Text = input.eat_while(letters)
   while not part.is_empty() and input.eat("-") { part = input.eat_while(alphanumerics) }
   if part.is_empty() { fail input.error("expected a language tag") }
-  input.text_since(start)
+  tag: Text = input.text_since(start)
+
+  // A reader that cuts its tokens before it parses doesn't know that a tag comes next.
+  if keywords.has("@{tag}") {
+    fail input.error("expected a language tag, and not a keyword")
+  }
+
+  tag
 }
 
 fn number(edit input: Scanner) -> Term {

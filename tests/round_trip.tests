@@ -168,6 +168,29 @@ test "an IRI reads back the same, whatever character is in its local name" {
   }
 }
 
+test "no term is taken for a keyword, whichever of its parts looks like one" {
+  stem = each(reader.keywords).trim_prefix("@")
+  word = each(stem.lower_ascii(), stem.upper_ascii()) + each("", "s", "-x")
+  term: Term = each(
+    :iri("http://example.org/things/{word}"),
+    :iri("http://example.org/things/{word}/item"),
+    :blank(word),
+    :string(word),
+    :tagged("x", word),
+    :typed(word, "{xsd}boolean"),
+    :typed("x", "http://example.org/things/{word}/{word}"),
+  )
+
+  triples = Property.all.map(property => fact(:web, property, term))
+  _ = graph_of(triples) catch _ {
+    // A tag has just one spelling, so it's the only part that the writer can't put another way.
+    expect term is :tagged(_, _) and reader.keywords.has("@{word}")
+    return
+  }
+
+  expect_round_trip(triples)
+}
+
 type Word = book | books | rdf | myrdf | schema | base | ns | x
 
 test "namespaces that want the same name stay apart" (paths: [(Bool, Word, u8); 6]) {
