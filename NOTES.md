@@ -4,7 +4,6 @@
 - **Is a node on a cycle ever nested?** SPEC.md says "nesting closes no cycle". We read that as: one node of the cycle keeps its label, and the others nest inside it, as in `_:a :knows [ :knows _:a ]`.
 - **Is the clean end of a chain a list, when an earlier cell has another fact?** We say yes, since that end is a chain too. The earlier cells are written out with `rdf:first` and `rdf:rest`.
 - **Are `"x"@en-GB` and `"x"@en-gb` distinct?** RDF's versions differ. We keep both as they were given, so that nothing is lost under either reading.
-- **Should the language tags `base` and `prefix` be refused?** Turtle leaves it open whether `"x"@base` is valid, and neither is a registered language. We accept both, since they fit its grammar for tags.
 
 ## Rules that must always hold
 1. A reader gets back exactly the distinct triples that I added: none lost, none invented, none twice.

@@ -44,7 +44,7 @@ demo/main.stet is a longer example, with a list.
 | `size()` | Returns the number of distinct triples |
 | `to_turtle(depth_limit = 32)` | Returns the document. A node that would be inside more than `depth_limit` (0 to 256) brackets or lists gets a label and a statement of its own, so that readers can cope with a long chain. A list counts as one level, however long it is |
 
-`add` fails with a `Problem` for a literal as a subject, a relative IRI, an IRI with a space, a control character below U+0020 or one of ``<>"{}|^`\``, a malformed language tag, or `rdf:langString` without a tag.
+`add` fails with a `Problem` for a literal as a subject, a relative IRI, an IRI with a space, a control character below U+0020 or one of ``<>"{}|^`\``, a malformed language tag, the tags `base` and `prefix` (which a reader may take for directives), or `rdf:langString` without a tag.
 
 A million triples take about a second to add and write, and about 600 MB at most.
 

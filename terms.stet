@@ -104,7 +104,8 @@ fn has_scheme(iri: [u8]) -> Bool {
     and iri.get(iri.skip(0, scheme_characters)) == ':'
 }
 
-// Turtle's LANGTAG is letters, and then any number of parts such as "-GB" or "-1996".
+// Turtle's LANGTAG is letters, and then any number of parts such as "-GB" or "-1996". "@base" and
+// "@prefix" fit that too, but a reader may take them for directives, and reject the whole document.
 fn is_language_tag(tag: [u8]) -> Bool {
   claim result == grammar.is_language_tag(tag)
 
@@ -112,6 +113,8 @@ fn is_language_tag(tag: [u8]) -> Bool {
   tag.all(c => c.is_letter() or c.is_digit() or c == '-')
     and tag.cut('-').0.all(c => c.is_letter())
     and tag.split('-').all(part => not part.is_empty())
+    and tag != "base"
+    and tag != "prefix"
 }
 
 pub spec fn is_canonical(term: Term) -> Bool {
