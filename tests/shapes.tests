@@ -117,6 +117,16 @@ test "a cycle through a list keeps the list if it can" {
   expect on_one_line("_a first _a, _a rest nil") == "_:a first _:a ; rest () ."
 }
 
+test "a cycle of nothing but cells keeps as much of its list as it can" {
+  // _a sorts first, but it's the last cell, so a label on it would spoil the ones before it.
+  expect on_one_line("_z first x, _z rest _b, _b first y, _b rest _a, _a first _z, _a rest nil")
+    == "_:z first x ; rest ( y _:z ) ."
+
+  // _z looks like a cell, but is in no list.
+  expect on_one_line("_z first _a, _z rest o, _a first _z, _a rest nil")
+    == "_:z first ( _:z ) ; rest o ."
+}
+
 test "a list is one level deep, however long it is" {
   expect on_one_line("s p _a, {pair}", 1) == "s p ( x y ) ."
   expect on_one_line("s p _c, _c p _a, {pair}", 1) == "s p [ p _:a ] . _:a first x ; rest ( y ) ."
