@@ -3,7 +3,7 @@
 import turtle { Term }
 import ./reader { Document, Triple, has_label, rdf }
 
-pub type Fault = too_deep | needless_label | wrong_label_on_cycle | unfolded_chain
+pub type Fault = too_deep | needless_label | wrong_label_on_cycle | spoiled_list | unfolded_chain
 
 type Index { by_subject: Map<Term, List<Triple>>, by_object: Map<Term, List<Triple>> }
 
@@ -30,6 +30,11 @@ pub fn fault(document: Document, depth_limit: Int) -> Fault? {
       if index.rest(node) is not none and others.any(other => index.rest(other) is none) {
         return :wrong_label_on_cycle
       }
+
+      // No other place for the label would have left more cells in parentheses.
+      cycle = others + [node]
+      folded = index.cells_folded(cycle, node)
+      if others.any(other => index.cells_folded(cycle, other) > folded) { return :spoiled_list }
     } else if document.depths.has(node)
         and not document.cells.has(node)
         and index.starts_clean_chain(node) {
@@ -71,6 +76,15 @@ fn Index.starts_clean_chain(self, node: Term) -> Bool {
   at == :iri("{rdf}nil")
 }
 
+// Counts the nodes of a cycle that can be in lists, if this is the one with a label.
+fn Index.cells_folded(self, cycle: [Term], labeled: Term) -> Int {
+  cycle.count(node => {
+    var at = node
+    while at != labeled and @sole_referrer(at) is not none { at = @rest(at) else return false }
+    at == :iri("{rdf}nil")
+  })
+}
+
 // Returns the other nodes of the cycle that `start` is on, if each is referenced only once.
 fn Index.cycle(self, start: Term) -> List<Term>? {
   var others = Set<Term>(), at = try @sole_referrer(start)
@@ -87,17 +101,18 @@ fn fault_in(statements: Str, depth_limit: Int) -> Fault? {
 }
 
 test fault_in {
-  ":s :p [ :p ( 1 2 3 ) ] .", 2           => none
-  ":s :p [ :p ( 1 2 3 ) ] .", 1           => :too_deep
-  ":s :p ( [] ) .", 1                     => :too_deep
-  "[] :p () .", 0                         => none
-  ":s :p [ :p _:a ] .", 1                 => none
-  ":s :p [ :p _:a ] .", 2                 => :needless_label
-  "_:a :p :o .", 0                        => :needless_label
-  "_:a :p _:b . _:b :p _:a .", 0          => none
-  "_:a :p _:b . _:b :p _:a .", 1          => :needless_label
-  "_:a :p ( _:a ) .", 9                   => none
-  "_:a :first [ :p _:a ] ; :rest () .", 9 => :wrong_label_on_cycle
-  ":s :p [ :first 1 ; :rest ( 2 ) ] .", 9 => :unfolded_chain
-  ":s :p [ :first 1 ; :rest :o ] .", 9    => none
+  ":s :p [ :p ( 1 2 3 ) ] .", 2                          => none
+  ":s :p [ :p ( 1 2 3 ) ] .", 1                          => :too_deep
+  ":s :p ( [] ) .", 1                                    => :too_deep
+  "[] :p () .", 0                                        => none
+  ":s :p [ :p _:a ] .", 1                                => none
+  ":s :p [ :p _:a ] .", 2                                => :needless_label
+  "_:a :p :o .", 0                                       => :needless_label
+  "_:a :p _:b . _:b :p _:a .", 0                         => none
+  "_:a :p _:b . _:b :p _:a .", 1                         => :needless_label
+  "_:a :p ( _:a ) .", 9                                  => none
+  "_:a :first [ :p _:a ] ; :rest () .", 9                => :wrong_label_on_cycle
+  "_:a :first [ :first _:a ; :rest :o ] ; :rest () .", 9 => :spoiled_list
+  ":s :p [ :first 1 ; :rest ( 2 ) ] .", 9                => :unfolded_chain
+  ":s :p [ :first 1 ; :rest :o ] .", 9                   => none
 }

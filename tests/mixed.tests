@@ -75,6 +75,7 @@ fn Maker.add_shape(edit self, shape: Shape) {
       :list | :ring => @add_cell(node, @object(), next)
       :lists_in_lists => @add_cell(node, next, end)
       :cycle if @rng.chance(0.4) => @add_cell(node, next, :iri("{rdf}nil"))
+      :cycle if @rng.chance(0.4) => @add_cell(node, @object(), next)
       :catalog => {
         // These namespaces all want one name, and are used about as often as it takes to earn it.
         for n in 0..@rng.between(1, 5) {

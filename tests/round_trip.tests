@@ -85,6 +85,25 @@ test "a chain, a cycle and a list that pass the depth limit read back the same" 
   expect_round_trip(triples, each(32, 256))
 }
 
+// The ways in which one node of a cycle can lead to the next.
+type Link = by_property | as_last_item | as_item_of_broken_list | as_rest
+
+test "a cycle of any mix of cells and other nodes folds as many cells as it can" {
+  names = Name.all[..each(1..=5)]
+  var steps = List<Step>()
+  for index, name in names {
+    next = names[(index + 1) % names.size]
+    steps.push(match each(Link.all) {
+      :by_property => :link(name, :other, next)
+      :as_last_item => :cell(name, next, :nil)
+      :as_item_of_broken_list => :cell(name, next, :web)
+      :as_rest => :cell(name, :web, next)
+    })
+  }
+
+  expect_round_trip(steps.flat_map(triples_of))
+}
+
 // Random triples seldom form a whole list, so this starts with one and damages it.
 test "a list reads back the same, whichever triple is added to it or swapped in" {
   chain = [
