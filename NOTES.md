@@ -18,7 +18,8 @@
 - A namespace ends at an IRI's last `#`, `/` or `:`. An IRI is written in full if the rest is empty, is part of its host or would need a backslash.
 - A namespace gets a prefix only if that saves more bytes than its declaration and a blank line take. So even `xsd:date` is written in full if it's used once.
 - Well-known vocabularies get their customary prefixes. Any other is named after the last word of its path, or else the first of its host, cut to ten letters, or else `ns`. A name that's a keyword or a customary prefix gets `my` before it. If several want one name, the busiest gets it, and the others get numbers.
-- An anonymous node that nothing refers to is written `[]`. The node of a cycle that keeps its label is the first that isn't a list cell, if there is one.
+- An anonymous node that nothing refers to is written `[]`.
+- A cycle's label goes where it takes the fewest cells out of lists: on the first node that isn't a cell, or else the first cell that's in no list, or else the first head of a list.
 - A label of ASCII letters, digits, `_` and `-` is kept, unless it's empty or starts with `-`. Any other is written as `x.0` and its bytes in hex.
 - `rdf:nil` as an object is written `()`. A list's head that's shared, or that nothing refers to, is written out with `rdf:first` and `rdf:rest`.
 - Neither that `()` nor a subject's `[]` counts toward `depth_limit`, since nothing is inside them.

@@ -26,8 +26,9 @@ pub fn plan(nodes: [Node], depth_limit: Depth) -> Layout {
   claim every depth in result.depths.of { depth <= depth_limit }
 
   var candidates = sole_referrers(nodes)
-  cut_cycles(nodes, edit candidates)
   proof referrers_are_sole(nodes, candidates)
+  may_be_in_list = lists.find(nodes, candidates)
+  cut_cycles(nodes, may_be_in_list, edit candidates)
   nest_from_top(nodes, candidates, depth_limit)
 }
 
@@ -68,7 +69,7 @@ fn sole_referrers(nodes: [Node]) -> List<Size?> {
 }
 
 // Moves one node of each cycle to the top level, where the others can nest inside it.
-fn cut_cycles(nodes: [Node], edit parents: List<Size?>) {
+fn cut_cycles(nodes: [Node], may_be_in_list: [Bool], edit parents: List<Size?>) {
   claim parents.size == (old parents).size
   claim every position, parent in parents { parent is none or parent == (old parents)[position] }
 
@@ -81,20 +82,33 @@ fn cut_cycles(nodes: [Node], edit parents: List<Size?>) {
       at = parent
     }
 
-    if walks[at] == start { parents[best_to_label(nodes, parents, at)] = none }
+    if walks[at] == start {
+      parents[best_to_label(nodes, may_be_in_list, parents, at)] = none
+    }
   }
 }
 
-// Picks the first node of the cycle that `start` is on. It avoids cells, since a label on one would
-// spoil its list.
-fn best_to_label(nodes: [Node], parents: [Size?], start: Size) -> Size {
-  var best = (true, start), at = start
+// Picks a node of the cycle that `start` is on: the first of those whose label spoils the least.
+fn best_to_label(nodes: [Node], may_be_in_list: [Bool], parents: [Size?], start: Size) -> Size {
+  var best = (Int(Role.later_cell), start), at = start
   loop {
-    at = parents[at] else panic("each node of a cycle has a parent")
-    rank = (lists.cell_at(nodes, at) is not none, at)
+    parent = parents[at] else panic("each node of a cycle has a parent")
+    rank = (Int(role_of(nodes, may_be_in_list, at, parent)), at)
     if rank < best { best = rank }
-    if at == start { return best.1 }
+    if parent == start { return best.1 }
+    at = parent
   }
+}
+
+// From the best place for a label to the worst. A label takes its cell out of the list, along with
+// all the cells before it.
+type Role = plain | cell_of_no_list | first_cell | later_cell
+
+fn role_of(nodes: [Node], may_be_in_list: [Bool], position: Size, parent: Size) -> Role {
+  if lists.cell_at(nodes, position) is none { return :plain }
+  if not may_be_in_list[position] { return :cell_of_no_list }
+  continues_list = may_be_in_list[parent] and lists.cell_at(nodes, parent)?.rest == position
+  if continues_list { :later_cell } else { :first_cell }
 }
 
 // Works down from the top level, and nests each candidate unless it would be too deep. One that
