@@ -59,7 +59,7 @@ These hold for every graph and depth limit, whenever the call returns.
 - The text is its prefix declarations, then the spellings of a list of tokens, and nothing else. Each term is followed by white space or a comma.
 - By Turtle's grammar, those tokens state each of the graph's triples once, and no other. No subject has two statements, and a node that's written without a label is anonymous and is written in only one place.
 - Each IRI, prefixed name, label, language tag and bare number or Boolean is one that the grammar allows, and stands for its term. A quoted string reads back as its text and ends where it should, whatever it holds.
-- Two labels never get one spelling, and two namespaces never get one prefix.
+- A node is spelled the same way wherever it stands. Two labels never get one spelling, and two namespaces never get one prefix.
 - Two graphs with the same triples give the same text, in whatever order those were added.
 
 **Nesting and lists**

@@ -26,7 +26,7 @@ pub fn write(nodes: [Node], tokens: [Token]) -> Text {
     every position, node in nodes { spells(spellings[position], node.term, chosen) }
   for index, token in tokens {
     invariant pieces.size == index, text.bytes == header + pieces.flat_map(piece => piece)
-    invariant every i, piece in pieces { is_piece_for(piece, tokens[i], nodes, chosen) }
+    invariant every i, piece in pieces { is_piece_for(piece, tokens[i], spellings) }
 
     spec before = text.bytes
     match token {
@@ -60,11 +60,11 @@ pub fn write(nodes: [Node], tokens: [Token]) -> Text {
     }
 
     spec piece = text.bytes[before.size..]
-    prove text.bytes == before + piece, is_piece_for(piece, token, nodes, chosen)
+    prove text.bytes == before + piece, is_piece_for(piece, token, spellings)
     spec pieces = pieces + [piece]
   }
 
-  prove is_made_of(text, Parts { chosen, header, pieces }, nodes, tokens)
+  prove is_made_of(text, Parts { chosen, spellings, header, pieces }, nodes, tokens)
   text
 }
 
@@ -137,7 +137,13 @@ fn safe_label(label: Str) -> Text {
   if is_simple { label } else { "x.0{codec.hex(label)}" }
 }
 
-pub spec data Parts { chosen: Prefixes, header: List<u8>, pieces: List<List<u8>> }
+pub spec data Parts {
+  chosen: Prefixes,
+  // A node is spelled the same way each time, since a reader takes two labels for two nodes.
+  spellings: List<Text>,
+  header: List<u8>,
+  pieces: List<List<u8>>,
+}
 
 // The text is some declarations, and then a piece for each token, and nothing else.
 pub spec fn is_text_of(text: [u8], nodes: [Node], tokens: [Token]) -> Bool {
@@ -149,15 +155,17 @@ spec fn is_made_of(text: [u8], parts: Parts, nodes: [Node], tokens: [Token]) -> 
     and parts.chosen.are_declared_by(parts.header)
     and prefixes.are_usable(parts.chosen.names)
     and (every namespace, _ in parts.chosen.names { is_writable_iri(namespace) })
+    and parts.spellings.size == nodes.size
+    and (every position, node in nodes {
+      spells(parts.spellings[position], node.term, parts.chosen)
+    })
     and parts.pieces.size == tokens.size
-    and every index, piece in parts.pieces {
-      is_piece_for(piece, tokens[index], nodes, parts.chosen)
-    }
+    and every index, piece in parts.pieces { is_piece_for(piece, tokens[index], parts.spellings) }
 }
 
-spec fn is_piece_for(piece: [u8], token: Token, nodes: [Node], chosen: Prefixes) -> Bool {
+spec fn is_piece_for(piece: [u8], token: Token, spellings: [Text]) -> Bool {
   match token {
-    :term(position) => position < nodes.size and spells(piece, nodes[position].term, chosen)
+    :term(position) => position < spellings.size and piece == spellings[position].bytes
     :open_bracket(_) => piece == "["
     :cell(_) => piece == ""
     :mark(:has_type) => piece == "a"
