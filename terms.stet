@@ -124,7 +124,8 @@ pub spec fn is_canonical(term: Term) -> Bool {
 pub spec fn can_be_written(term: Term) -> Bool {
   match term {
     :iri(iri) => is_writable_iri(iri)
-    :typed(_, datatype) => is_writable_iri(datatype) and datatype != rdf_lang_string
+    :typed(_, datatype) => is_writable_iri(datatype)
+      and datatype != "http://www.w3.org/1999/02/22-rdf-syntax-ns#langString"
     :tagged(_, tag) => grammar.is_language_tag(tag)
     :blank(_) | :string(_) => true
   }
