@@ -46,7 +46,7 @@ demo/main.stet is a longer example, with a list.
 
 `add` fails with a `Problem` for a literal as a subject, a relative IRI, an IRI with a space, a control character below U+0020 or one of ``<>"{}|^`\``, a malformed language tag, the tags `base` and `prefix` (which a reader may take for directives), or `rdf:langString` without a tag.
 
-A million triples take about a second to add and write, and about 600 MB at most.
+Time and memory grow with the number of distinct terms and their length. A million triples with about a million short terms take about a second to add and write, and 550 MB. With three new IRIs in every triple, they take about 6 seconds and 1.5 GB.
 
 ## What's proved
 These hold for every graph and depth limit, whenever the call returns.
@@ -68,7 +68,7 @@ These hold for every graph and depth limit, whenever the call returns.
 - No nested node is inside more than `depth_limit` brackets or lists, counting its own.
 
 **Prefixes**
-- Given how often each namespace is used, every prefix saves more bytes than its declaration takes. A namespace goes without one only if its name, with any number that its rivals call for, wouldn't. Counting the uses is only tested.
+- Given how often each namespace is used, every prefix saves more bytes in its names than its declaration and a blank line take. A namespace goes without one only if its name, with any number that its rivals call for, wouldn't. Counting the uses, and that the text uses each prefix wherever it can, are only tested.
 
 "Turtle's grammar" here is our own copy of the part that the writer uses: reading.stet for statements, grammar.stet and string_proofs.stet for terminals, and `spells` in document.stet for what a term's text means.
 
@@ -76,7 +76,7 @@ These hold for every graph and depth limit, whenever the call returns.
 The tests write generated graphs of up to some hundreds of triples, which mix chains, cycles, lists and damaged lists with awkward terms and rival namespaces. They read each document back with a separate reader that follows the W3C grammar. No other project's parser has read the output yet.
 
 - A reader cuts the text into the same tokens that the writer joined. The proofs cover each token's spelling and what the tokens state, but, apart from strings, not where a reader finds their ends.
-- A node is nested wherever the rules and the depth limit allow, so a clean chain's cells are nested and it does fold. A cycle keeps only the label that it needs.
-- In the finished text, every prefix saves space and is used wherever it can be, and none that would save space is missing.
+- A node is nested wherever the rules and the depth limit allow, so a clean chain's cells are nested and it does fold. A cycle keeps only the label that it needs, on a node where that takes the fewest cells out of lists.
+- In the finished text, every prefix pays for itself by the rule above and is used wherever it can be, and none that would pay is missing.
 - Fixed examples check what prefixes are called, the sort order, indentation and wrapping.
 - `to_turtle` finishes without a panic, even for a million triples in one long chain, cycle or list (test/large.stet). Indexes are checked at run time.
