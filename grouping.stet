@@ -67,8 +67,6 @@ fn add_nodes(edit nodes: List<Node>, numbers: Map<Term, Size>) -> List<Size> {
 
   prove every number in 0..sorted.size {
     sorted.get(positions[number]) is some(entry) and entry.value == number
-  } by {
-    prove numbers.entry_list()[number].value == number
   }
 
   positions

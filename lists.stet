@@ -32,13 +32,13 @@ pub fn find(nodes: [Node], parents: [Size?]) -> List<Bool> {
       if is_in_list[n] { is_chain(nodes, parents, n, lengths[n]) }
     }
 
+    // No list is missed: each one that ends before `start` has been followed back to its head.
     invariant every n in 0..nodes.size { not is_overlooked(nodes, parents, is_in_list, n, start) }
 
     // A list is found from its last cell back to its first, which takes linear time.
     var at = start
     while not is_in_list[at] and parents[at] is some(parent) and cell_at(nodes, at) is some(cell) {
       decreases is_in_list.count(is_found => not is_found)
-      invariant lengths.size == nodes.size
       invariant at == start or is_in_list[start]
       invariant every n in 0..nodes.size {
         if is_in_list[n] { is_chain(nodes, parents, n, lengths[n]) }

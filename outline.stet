@@ -51,8 +51,6 @@ pub fn of_graph(nodes: [Node], layout: Layout) -> List<Token> {
   prove every n in 0..nodes.size { is_referenced[n] == is_object(nodes, n) }
   var outline = Outline { nodes, layout }
   for subject, node in nodes {
-    invariant identical(outline.nodes, nodes), identical(outline.layout, layout)
-
     // The earlier top-level nodes have had their facts stated, and no nested node is owed any.
     invariant has_statements_up_to(nodes, layout, outline.reader(), subject)
 
