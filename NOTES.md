@@ -1,32 +1,38 @@
 # Notes
 
 ## Open questions
-- **Is a node on a cycle ever nested?** SPEC.md says "nesting closes no cycle". We read that as: one node of the cycle keeps its label, and the others nest inside it, as in `_:a :knows [ :knows _:a ]`.
-- **Is the clean end of a chain a list, when an earlier cell has another fact?** We say yes, since that end is a chain too. The earlier cells are written out with `rdf:first` and `rdf:rest`.
-- **Are `"x"@en-GB` and `"x"@en-gb` distinct?** RDF's versions differ. We keep both as they were given, so that nothing is lost under either reading.
-- **Should an IRI with a `.` or `..` segment be refused?** We write `<http://e.org/a/../b>` as it was given, since it's a legal IRI and Turtle only says to resolve relative ones. But a reader that resolves every IRI by RFC 3986 gets `<http://e.org/b>`, which is a different term.
-- **Should IRIs and tags have to be well formed beyond Turtle's grammar?** We accept `http://e.org/100%`, `http://e.org/a#b#c` and the tag `abcdefghijkl`. A reader that checks RFC 3987 or BCP 47 may reject the document, but refusing them would turn away data that other readers take.
-- **Should line breaks count in what a prefix saves?** They don't. Savings are in bytes and lines are measured in characters, so a name such as `mydc100:` for `<dc:🐢:>` can wrap a line, and cost a few bytes more than it saves.
+None.
 
 ## Rules that must always hold
-1. A reader gets back exactly the distinct triples that I added: none lost, none invented, none twice.
+1. In any style, a reader gets back exactly the distinct triples that I added, wherever it fetched the document from: none lost, none invented, none twice.
 2. Nothing that I put in a string, an identifier or a label can break the document or smuggle in a statement. What Turtle can't state is refused, and a refusal changes nothing.
 3. An anonymous node is nested only when it's referenced once and nesting closes no cycle.
 4. A chain becomes a list only when its cells carry no other facts.
-5. Every prefix makes the document shorter, line breaks aside (see the last open question).
+5. Every invented prefix makes the document shorter, line breaks aside.
 6. The order in which I add triples makes no difference to the document.
+7. A name that I gave never stands for any other namespace, and no name is declared twice.
+8. The order in which I give my prefixes makes no difference to the document.
 
 ## Other rules
 - Subjects, predicates and objects are sorted by their bytes. `rdf:type` comes first and is written `a`, IRIs come before anonymous nodes, and literals come last: plain strings, then tagged ones by tag, then the others by datatype.
-- A namespace ends at an IRI's last `#`, `/` or `:`. An IRI is written in full if the rest is empty, would need a backslash or is part of a host, which we take to run from the first `://` to the next `/` or `#`.
-- A namespace gets a prefix only if that saves more bytes than its declaration and a blank line take. So even `xsd:date` is written in full if it's used once.
-- Well-known vocabularies get their customary prefixes. Any other is named after the last word of its path, or else the first of its host, cut to ten letters, or else `ns`. A word is two or more ASCII letters, other than `http`, `https`, `www`, `ns` and `id`, and a user name counts as part of the host. A name that's a keyword or a customary prefix gets `my` before it. If several want one name, the busiest gets it, and the others get numbers.
+- An invented prefix's namespace ends at an IRI's last `#`, `/` or `:`. An IRI gets no invented prefix if the rest is empty, would need a backslash or is part of a host, which we take to run from the first `://` to the next `/` or `#`.
+- A prefix is invented only if that saves more bytes than its declaration and a blank line take, counting the uses that the caller's prefixes and base leave. So even `xsd:date` is written in full if it's used once, unless the caller gave a prefix for it.
+- Line breaks don't count in what a prefix saves. Savings are in bytes and lines are measured in characters, so a name such as `mydc100:` for `<dc:🐢:>` can wrap a line, and cost a few bytes more than it saves.
+- Well-known vocabularies get their customary prefixes. Any other is named after the last word of its path, or else the first of its host, cut to ten letters, or else `ns`. A word is two or more ASCII letters, other than `http`, `https`, `www`, `ns` and `id`, and a user name counts as part of the host. A name that's a keyword or a customary prefix gets `my` before it. If several want one name, the busiest gets it, and the others get numbers. A name that the caller gave is passed over, even if it's unused or customary, so FOAF is `foaf2` if `foaf` was given to something else.
+- A prefix with several faults is refused for the first of these: its name, its namespace, a name that's taken, a namespace that's taken.
+- A second base replaces the first.
+- Only a literal `.` or `..` in a path is a dot segment, as when RFC 3986 resolves a reference. `%2e` isn't, and neither are dots in a host, a query or a fragment.
+- Declarations are sorted by the bytes of their names, so `Z` comes before `a`.
 - An anonymous node that nothing refers to is written `[]`.
+- One node of a cycle keeps its label, and the others nest inside it, as in `_:a :knows [ :knows _:a ]`.
 - A cycle's label goes where it takes the fewest cells out of lists: on the first node that isn't a cell, or else the first cell that's in no list, or else the first head of a list.
 - A label of ASCII letters, digits, `_` and `-` is kept, unless it's empty or starts with `-`. Any other is written as `x.0` and its bytes in hex.
+- The clean end of a chain is a list, even when an earlier cell has another fact. The earlier cells are written out with `rdf:first` and `rdf:rest`.
 - `rdf:nil` as an object is written `()`. A list's head that's shared, or that nothing refers to, is written out with `rdf:first` and `rdf:rest`.
 - Neither that `()` nor a subject's `[]` counts toward `depth_limit`, since nothing is inside them.
 - A literal's text is never changed, or checked against its datatype. An integer, a decimal, a double or a Boolean loses its quotes only if Turtle reads it back with the same text and type.
-- IRIs are compared and written exactly as they were given.
+- IRIs are compared exactly as they were given, and never tidied. One with a `.` or `..` segment is accepted, and keeps it.
+- Tags keep their case, so `"x"@en-GB` and `"x"@en-gb` are distinct.
+- IRIs and tags only have to fit Turtle's grammar, so `http://e.org/100%`, `http://e.org/a#b#c` and the tag `abcdefghijkl` are accepted.
 - A string stays on one line, with its ASCII control characters escaped. Runs of objects and list items wrap at 100 characters.
 - An empty graph is an empty document. Any other ends with a newline.
