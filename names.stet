@@ -1,7 +1,26 @@
-// Turtle's grammar for the part of a prefixed name that follows the colon.
+// Turtle's grammar for the two parts of a prefixed name.
 
 import ./grammar
 import ./terms { is_writable_iri }
+
+// These are legal as prefixes, but a simple reader would take them for the keyword.
+const keywords: List<Text> = ["base", "false", "graph", "prefix", "true"]
+
+pub fn is_keyword(name: Str) -> Bool { keywords.any(word => word.equals_no_case_ascii(name)) }
+
+// PN_PREFIX, or nothing.
+pub fn is_prefix_name(name: Str) -> Bool {
+  if name.ends_with(".") { return false }
+
+  var rest = name, is_first = true
+  while rest.next_char() is some(c) {
+    if is_first and c is '0'..='9' | '_' { return false }
+    if not may_start(c) and (is_first or not may_only_follow(c)) { return false }
+    is_first = false
+  }
+
+  true
+}
 
 // Splits an IRI into a namespace and a local name, or returns none if it's best written in full.
 // Turtle can escape more in a local name, but `ex:a\(b\)` is harder to read than the IRI.

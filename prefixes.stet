@@ -20,9 +20,6 @@ const customary_names = Map<Text, Text>.of_pairs([
   ("https://schema.org/", "schema"),
 ])
 
-// These are legal as prefixes, but a simple reader would take them for the keyword.
-const keywords: List<Text> = ["base", "false", "graph", "prefix", "true"]
-
 // Words that say nothing about which namespace they're in.
 const filler_words: List<Text> = ["http", "https", "www", "ns", "id"]
 
@@ -130,7 +127,7 @@ fn stem_for(namespace: Str) -> Text {
   stem = telling_words(path else "").last() else telling_words(host).first() else return "ns"
 
   // A customary name on some other namespace would mislead a reader.
-  is_reserved = keywords.has(stem) or customary_names.any((_, name) => name == stem)
+  is_reserved = names.is_keyword(stem) or customary_names.any((_, name) => name == stem)
   if is_reserved { "my{stem}" } else { stem }
 }
 

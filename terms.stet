@@ -91,7 +91,7 @@ fn term_problem(term: Term) -> Problem? {
   }
 }
 
-fn iri_problem(iri: Str) -> Problem? {
+pub fn iri_problem(iri: Str) -> Problem? {
   if iri.bytes.any(c => forbidden_in_iri.has(c)) { return :forbidden_character(iri) }
   if has_scheme(iri) { none } else { :relative_iri(iri) }
 }

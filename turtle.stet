@@ -10,11 +10,14 @@ import ./lists
 import ./nesting { Layout }
 import ./outline { Token }
 import ./reading
+import ./styles
 import ./terms { canonical, triple_problem }
 
 pub type Term = terms.Term
 pub type Problem = terms.Problem
 pub type Depth = nesting.Depth
+pub type Style = styles.Style
+pub type StyleProblem = styles.StyleProblem
 
 // A set of triples. Each distinct term is stored once, and a triple holds its terms' numbers.
 pub type Graph { numbers: Map<Term, Size>, triples: Set<(Size, Size, Size)> }

@@ -1,0 +1,49 @@
+// A caller's house style, and what it refuses.
+
+import ./names
+import ./terms
+
+pub type StyleProblem =
+  | bad_name(Text)
+  | bad_namespace(Text)
+  // This name already stands for another namespace.
+  | name_taken(Text)
+  // This namespace already has another name.
+  | namespace_taken(Text)
+
+StyleProblem is Shown {
+  fn text(self) -> Text {
+    match self {
+      :bad_name(name) => "\"{name}\" is a keyword, or isn't a name that Turtle allows for a prefix"
+      :bad_namespace(iri) => "the namespace <{iri}> isn't an absolute IRI that Turtle can write"
+      :name_taken(name) => "the name \"{name}\" already stands for another namespace"
+      :namespace_taken(iri) => "the namespace <{iri}> already has another name"
+    }
+  }
+}
+
+pub data Prefix { name: Text, namespace: Text }
+
+// Both lists are sorted, so they're quick to search, and keep no trace of the order of the calls.
+pub type Style { internal readonly by_namespace: List<Prefix>, names: List<Text> }
+
+pub fn Style.new() -> Style { Style { by_namespace: [], names: [] } }
+
+// Gives a namespace a name, unless it has that name already. A refusal changes nothing.
+pub fn Style.add_prefix(edit self, name: Str, namespace: Str) fails StyleProblem {
+  if not names.is_prefix_name(name) or names.is_keyword(name) { fail :bad_name(name) }
+  if terms.iri_problem(namespace) is not none { fail :bad_namespace(namespace) }
+
+  prefix = Prefix { name, namespace }
+  place = @by_namespace.partition_point(other => other.namespace < namespace)
+  if @by_namespace.get(place) == prefix { return }
+  if @has_name(name) { fail :name_taken(name) }
+  if @by_namespace.get(place)?.namespace == namespace { fail :namespace_taken(namespace) }
+
+  @by_namespace.insert(place, prefix)
+  @names.insert(@names.partition_point(other => other < name), name)
+}
+
+internal fn Style.has_name(self, name: Str) -> Bool {
+  @names.get(@names.partition_point(other => other < name)) == name
+}
