@@ -4,20 +4,20 @@ import codec
 import ./grammar
 import ./grouping { Node }
 import ./literals { in_quotes }
-import ./names
 import ./outline { Token }
-import ./prefixes { Prefixes }
+import ./prefixes { Prefixes, Uses }
+import ./styles { Style }
 import ./terms { Term, can_be_written, is_writable_iri }
 
 const line_width = 100
 const indentation = "  "
 const label_characters = ascii_set_where(c => c.is_letter() or c.is_digit() or c is '_' | '-')
 
-pub fn write(nodes: [Node], tokens: [Token]) -> Text {
+pub fn write(nodes: [Node], tokens: [Token], style: Style) -> Text {
   proved require every node in nodes { can_be_written(node.term) }
   claim is_text_of(result, nodes, tokens)
 
-  chosen = prefixes.choose(namespace_uses(nodes, tokens))
+  chosen = prefixes.choose(count_uses(nodes, tokens, style), style)
   spellings = nodes.map(node => spelling(node.term, chosen))
   var text = chosen.header(), column = 0
   spec header = text.bytes
@@ -86,19 +86,18 @@ fn unbroken_width(tokens: [Token], spellings: [Text]) -> Int {
 
 // Counts from the outline and not from the triples, since an IRI that's never spelled out, or only
 // once for many triples, doesn't make a prefix worth more.
-fn namespace_uses(nodes: [Node], tokens: [Token]) -> Map<Text, Size> {
+fn count_uses(nodes: [Node], tokens: [Token], style: Style) -> Uses {
   proved require every node in nodes { can_be_written(node.term) }
-  claim every namespace, _ in result { is_writable_iri(namespace) }
+  claim every namespace, _ in result.others { is_writable_iri(namespace) }
 
-  var term_uses = List<Size>.filled(nodes.size, 0), uses = Map<Text, Size>()
+  var term_uses = List<Size>.filled(nodes.size, 0), uses = Uses {}
   for token in tokens {
     if token is :term(position) { term_uses[position] += 1 }
   }
 
   for position, node in nodes {
     iri = spelled_iri(node.term) else continue
-    (namespace, _) = names.split(iri) else continue
-    uses.get_or_insert(namespace, 0) += term_uses[position]
+    if term_uses[position] > 0 { uses.add(iri, term_uses[position], style) }
   }
 
   uses

@@ -86,7 +86,8 @@ pub spec fn is_prefix_name(text: [u8]) -> Bool {
   text.size > 0 and is_letter(text[0]) and every c in text { is_letter(c) or c is '0'..='9' }
 }
 
-// PN_LOCAL: (PN_CHARS_U | [0-9] | PERCENT) ((PN_CHARS | '.' | PERCENT)* (PN_CHARS | PERCENT))?
+// PN_LOCAL: (PN_CHARS_U | ':' | [0-9] | PERCENT)
+//   ((PN_CHARS | '.' | ':' | PERCENT)* (PN_CHARS | ':' | PERCENT))?
 pub spec fn is_local_name(text: [u8]) -> Bool {
   text.size > 0 and text[text.size - 1] != '.' and has_local_characters(text, true)
 }
@@ -98,7 +99,7 @@ pub spec fn has_local_characters(text: [u8], is_at_start: Bool) -> Bool {
   if not utf8_whole(text, 0) { return false }
   code = utf8_point(text, 0)
   is_allowed = is_base_character(code)
-    or text[0] is '_' | '0'..='9'
+    or text[0] is '_' | ':' | '0'..='9'
     or (text is ['%', high, low, ..] and is_hex_digit(high) and is_hex_digit(low))
     or (not is_at_start
       and (text[0] is '-' | '.' or code is 0xb7 | 0x300..=0x36f | 0x203f..=0x2040))

@@ -6,6 +6,8 @@ import ./terms { is_writable_iri }
 // These are legal as prefixes, but a simple reader would take them for the keyword.
 const keywords: List<Text> = ["base", "false", "graph", "prefix", "true"]
 
+const needs_backslash = ascii_set("~!$&'()*+,;=/?#@")
+
 pub fn is_keyword(name: Str) -> Bool { keywords.any(word => word.equals_no_case_ascii(name)) }
 
 // PN_PREFIX, or nothing.
@@ -40,8 +42,15 @@ pub fn split(iri: Str) -> (Str, Str)? {
   if ends_in_host or not is_local_name(local) { none } else { (namespace, local) }
 }
 
-// PN_LOCAL, apart from its colons and backslashes.
-fn is_local_name(local: Str) -> Bool {
+// No local name of this IRI can start before this offset.
+pub fn earliest_local_start(iri: Str) -> Size {
+  if iri.ends_with(".") { return iri.size }
+  last = iri.bytes.find_last_where(c => needs_backslash.has(c)) else return 0
+  last + 1
+}
+
+// PN_LOCAL, apart from its backslashes.
+pub fn is_local_name(local: Str) -> Bool {
   claim result == grammar.is_local_name(local)
 
   if local.is_empty() or local.ends_with(".") { return false }
@@ -54,7 +63,7 @@ fn is_local_name(local: Str) -> Bool {
     is_allowed = if c == '%' {
       rest.size >= 2 and rest.bytes[..2].all(digit => digit.to_digit(16) is not none)
     } else {
-      may_start(c) or (not is_first and may_only_follow(c))
+      c == ':' or may_start(c) or (not is_first and may_only_follow(c))
     }
 
     if not is_allowed { return false }

@@ -2,6 +2,7 @@
 
 import ./grammar
 import ./names
+import ./styles { Prefix, Style }
 import ./terms { is_writable_iri }
 
 const customary_names = Map<Text, Text>.of_pairs([
@@ -25,20 +26,48 @@ const filler_words: List<Text> = ["http", "https", "www", "ns", "id"]
 
 const max_stem_size = 10
 
-// The name of each namespace that has a prefix.
-pub type Prefixes { pub readonly names: Map<Text, Text> }
+// What a document declares.
+pub type Prefixes {
+  // The name of each namespace that has a prefix, whether it was given or invented.
+  pub readonly names: Map<Text, Text>,
+  // The ones that were given, sorted by namespace.
+  given: List<Prefix>,
+}
   claim are_usable(@names)
 
-// `uses` says how many times the document has a name from each namespace.
-pub fn choose(uses: Map<Text, Size>) -> Prefixes {
-  claim every namespace, name in result.names {
+// What a document's IRIs call for.
+pub data Uses {
+  // The positions of the style's prefixes that are used.
+  given: Set<Size> = Set(),
+  // How many times the document has a name from each namespace, where the style has no form for it.
+  others: Map<Text, Size> = Map(),
+}
+
+pub fn Uses.add(edit self, iri: Str, count: Size, style: Style) {
+  if styles.find_best(style.by_namespace, iri) is some(position) {
+    @given.add(position)
+  } else if style.invents_prefixes and names.split(iri) is some((namespace, _)) {
+    @others.get_or_insert(namespace, 0) += count
+  }
+}
+
+pub fn choose(uses: Uses, style: Style) -> Prefixes {
+  given = uses.given.keys().sorted().map(position => style.by_namespace[position])
+  var chosen = invent(uses.others, style)
+  for prefix in given { chosen[prefix.namespace] = prefix.name }
+
+  Prefixes { names: chosen, given }
+}
+
+// Returns a name for each namespace that's used often enough to pay for one.
+fn invent(uses: Map<Text, Size>, style: Style) -> Map<Text, Text> {
+  claim every namespace, name in result {
     uses.get(namespace) is some(count) and is_shorter_with(name, namespace, count)
   }
 
   // A namespace goes without a prefix only if the name that was left for it wouldn't save space.
   claim every namespace, count in uses {
-    result.names.has(namespace)
-      or is_not_worth_naming(result.names, stem_for(namespace), namespace, count)
+    result.has(namespace) or is_not_worth_naming(result, stem_for(namespace), namespace, count)
   }
 
   // If two namespaces want the same name, the busier one gets it, and the other a number after it.
@@ -82,14 +111,21 @@ pub fn choose(uses: Map<Text, Size>) -> Prefixes {
 
     stem = stem_for(candidate.key)
     edit earlier = stem_counts.get_or_insert(stem, 0)
-    name = numbered(stem, earlier + 1)
+    var name = numbered(stem, earlier + 1)
+
+    // The caller's names count as earlier ones, so each is passed over only once.
+    while style.has_name(name) {
+      earlier += 1
+      name = numbered(stem, earlier + 1)
+    }
+
     if saves_space(name, candidate.key, candidate.value) {
       chosen[candidate.key] = name
       earlier += 1
     }
   }
 
-  Prefixes { names: chosen }
+  chosen
 }
 
 // A name comes apart into its stem and its number, so no other pair gives the same one.
@@ -159,7 +195,11 @@ pub fn Prefixes.header(self) -> Text {
 pub fn Prefixes.spelling(self, iri: Str) -> Text {
   claim if is_writable_iri(iri) { @spells(result, iri) }
 
-  if names.split(iri) is some((namespace, local)) and @names.get(namespace) is some(name) {
+  // The best of the style's prefixes for each of the document's IRIs is among those that it uses.
+  if styles.find_best(@given, iri) is some(position) {
+    prefix = @given[position]
+    "{prefix.name}:{iri[prefix.namespace.size..]}"
+  } else if names.split(iri) is some((namespace, local)) and @names.get(namespace) is some(name) {
     "{name}:{local}"
   } else {
     "<{iri}>"

@@ -19,7 +19,7 @@ test "the busier namespace gets the plain name, and one that saves nothing takes
     ("book:", 10),
   ])
 
-  prefixes = choose(uses)
+  prefixes = choose(Uses { others: uses }, Style.new())
   expect prefixes.header() == """
     @prefix book: <http://b.example/book/> .
     @prefix book2: <http://a.example/book/> .

@@ -25,9 +25,15 @@ StyleProblem is Shown {
 pub data Prefix { name: Text, namespace: Text }
 
 // Both lists are sorted, so they're quick to search, and keep no trace of the order of the calls.
-pub type Style { internal readonly by_namespace: List<Prefix>, names: List<Text> }
+pub type Style {
+  internal readonly by_namespace: List<Prefix>,
+  names: List<Text>,
+  internal readonly invents_prefixes: Bool,
+}
 
-pub fn Style.new() -> Style { Style { by_namespace: [], names: [] } }
+pub fn Style.new(invents_prefixes: Bool = true) -> Style {
+  Style { by_namespace: [], names: [], invents_prefixes }
+}
 
 // Gives a namespace a name, unless it has that name already. A refusal changes nothing.
 pub fn Style.add_prefix(edit self, name: Str, namespace: Str) fails StyleProblem {
@@ -46,4 +52,27 @@ pub fn Style.add_prefix(edit self, name: Str, namespace: Str) fails StyleProblem
 
 internal fn Style.has_name(self, name: Str) -> Bool {
   @names.get(@names.partition_point(other => other < name)) == name
+}
+
+// Returns the position of the prefix with the longest namespace that fits the IRI. The prefixes are
+// sorted by namespace, so of those that begin the IRI, the longest comes last.
+pub fn find_best(prefixes: [Prefix], iri: Str) -> Size? {
+  if prefixes.is_empty() { return none }
+
+  shortest = names.earliest_local_start(iri)
+  var longest: Int = iri.size
+  while longest >= shortest {
+    start = iri.bytes[..longest]
+    last = prefixes.partition_point(prefix => prefix.namespace.bytes <= start) - 1
+    namespace = (try prefixes.get(last)).namespace
+    if iri.strip_prefix(namespace) is some(rest)
+        and (rest.is_empty() or names.is_local_name(rest)) {
+      return last
+    }
+
+    // Any namespace that fits sorts before this one, and so begins it too.
+    longest = min(iri.common_prefix(namespace).size, namespace.size - 1)
+  }
+
+  none
 }

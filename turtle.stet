@@ -97,7 +97,7 @@ pub fn Graph.add(edit self, subject: Term, predicate: Str, object: Term) fails P
 // A node that would be inside more than `depth_limit` brackets or lists gets a label and a
 // statement of its own. Otherwise a long chain would be indented without end, and would overflow a
 // reader's stack.
-pub fn Graph.to_turtle(self, depth_limit: Depth = 32) -> Text {
+pub fn Graph.to_turtle(self, depth_limit: Depth = 32, style: Style = Style.new()) -> Text {
   // The document states exactly the graph's triples, and keeps the rules for nesting and lists.
   // That a reader cuts the text into these same tokens is only tested.
   claim any stages: Stages {
@@ -107,7 +107,7 @@ pub fn Graph.to_turtle(self, depth_limit: Depth = 32) -> Text {
   nodes = @nodes()
   layout = nesting.plan(nodes, depth_limit)
   tokens = outline.of_graph(nodes, layout)
-  text = document.write(nodes, tokens)
+  text = document.write(nodes, tokens, style)
   spec stages = Stages { nodes, layout, tokens }
   prove @is_stated_by(text, stages) and is_well_laid_out(stages, depth_limit)
   text

@@ -1,0 +1,137 @@
+// Fixed examples of documents in a caller's style.
+
+import turtle { Graph, Style, Term }
+import ./reader { rdf, xsd }
+
+const book = "http://example.org/book/"
+
+fn style_of(prefixes: [(Str, Str)], invents_prefixes: Bool = true) -> Style {
+  var style = Style.new(invents_prefixes)
+  for (name, namespace) in prefixes { style.add_prefix(name, namespace) }
+  style
+}
+
+fn one_triple(namespace: Str, subject: Str, predicate: Str, object: Str) -> Graph {
+  var graph = Graph.new()
+  graph.add(:iri(namespace + subject), namespace + predicate, :iri(namespace + object))
+  graph
+}
+
+fn spelling(iri: Str, style: Style) -> Text {
+  var graph = Graph.new()
+  graph.add(:iri(iri), "x:p", :string(""))
+  statement = graph.to_turtle(style: style).lines().last() else panic("there's a triple")
+  statement.cut(' ').0
+}
+
+test "Wikidata's prefixes are used, and those that only shorthands stand for aren't declared" {
+  (wd, wdt) = ("http://www.wikidata.org/entity/", "http://www.wikidata.org/prop/direct/")
+  style = style_of([("wd", wd), ("wdt", wdt), ("rdf", rdf), ("xsd", xsd)])
+  var graph = Graph.new()
+  expect graph.to_turtle(style: style) == ""
+
+  graph.add(:iri("{wd}Q42"), "{rdf}type", :iri("{wd}Q5"))
+  graph.add(:iri("{wd}Q42"), "{wdt}P1971", :typed("1", "{xsd}integer"))
+  expect graph.to_turtle(style: style) == """
+    @prefix wd: <http://www.wikidata.org/entity/> .
+    @prefix wdt: <http://www.wikidata.org/prop/direct/> .
+
+    wd:Q42 a wd:Q5 ;
+      wdt:P1971 1 .
+
+    """
+}
+
+test "shorthands stay, and their IRIs take a prefix only where they're spelled out" {
+  style = style_of([("r", rdf), ("x", xsd)])
+  var graph = Graph.new()
+  objects: List<Term> = [
+    :iri("{rdf}nil"),
+    :blank("cell"),
+    :typed("s", "{xsd}string"),
+    :typed("true", "{xsd}boolean"),
+  ]
+
+  for object in objects { graph.add(:iri("e:s"), "{rdf}type", object) }
+  graph.add(:blank("cell"), "{rdf}first", :typed("1.5", "{xsd}decimal"))
+  graph.add(:blank("cell"), "{rdf}rest", :iri("{rdf}nil"))
+  expect graph.to_turtle(style: style) == "<e:s> a (), ( 1.5 ), \"s\", true .\n"
+  expect spelling("{rdf}nil", style) == "r:nil" and spelling("{rdf}type", style) == "r:type"
+}
+
+test "the longest namespace that leaves a legal local name, or nothing, is used" {
+  obo = "http://purl.obolibrary.org/obo/"
+  style = style_of([("obo", obo), ("GO", "{obo}GO_"), ("", "http://e.org/v#")])
+  var graph = Graph.new()
+  for local in ["GO_0008150", "GO_-1", "GO_(x)"] {
+    graph.add(:iri("http://e.org/v#"), "{obo}RO_1", :iri(obo + local))
+  }
+
+  expect graph.to_turtle(style: style) == """
+    @prefix : <http://e.org/v#> .
+    @prefix GO: <http://purl.obolibrary.org/obo/GO_> .
+    @prefix obo: <http://purl.obolibrary.org/obo/> .
+
+    : obo:RO_1 <http://purl.obolibrary.org/obo/GO_(x)>, obo:GO_-1, GO:0008150 .
+
+    """
+}
+
+fn with_odd_namespaces(iri: Str) -> Text {
+  spelling(iri, style_of([("u", "urn:"), ("h", "http://e."), ("p", "urn:%"), ("é", "urn:é")]))
+}
+
+test with_odd_namespaces {
+  "urn:isbn:1"      => "u:isbn:1"
+  "urn:::"          => "u:::"
+  "urn:%41"         => "p:41"
+  "urn:%%4"         => "<urn:%%4>"
+  "urn:é"           => "é:"
+  "urn:ê"           => "u:ê"
+  "urn:é·"          => "u:é·"
+  "urn:é.a"         => "u:é.a"
+  "urn:é."          => "<urn:é.>"
+  "http://e."       => "h:"
+  "http://e.org:80" => "h:org:80"
+  "http://e.org/a"  => "<http://e.org/a>"
+}
+
+test "an invented prefix passes over the caller's names, and can be turned off" {
+  given = [("book", "http://one.example/"), ("book2", "http://two.example/")]
+  graph = one_triple(book, "a", "b", "c")
+  expect graph.to_turtle(style: style_of(given)) == """
+    @prefix book3: <http://example.org/book/> .
+
+    book3:a book3:b book3:c .
+
+    """
+
+  expect graph.to_turtle(style: style_of(given, invents_prefixes: false))
+    == "<{book}a> <{book}b> <{book}c> .\n"
+}
+
+test "an invented prefix takes the lowest free number, even if its name is customary" {
+  var graph = one_triple("http://xmlns.com/foaf/0.1/", "a", "b", "c")
+  for host in ["a", "b"] {
+    for n in 0..5 {
+      graph.add(:iri("c:s"), "c:p", :iri("http://{host}.example/book/{n}"))
+    }
+  }
+
+  style = style_of([("Book", "a:"), ("foaf", "b:"), ("book2", "c:")])
+  expect graph.to_turtle(style: style).cut_text("\n\n").0 == """
+    @prefix book: <http://a.example/book/> .
+    @prefix book2: <c:> .
+    @prefix book3: <http://b.example/book/> .
+    @prefix foaf2: <http://xmlns.com/foaf/0.1/> .
+    """
+}
+
+test "only the uses that the caller's prefixes leave count toward an invented one" {
+  expect one_triple(book, "n1", "p", "n2").to_turtle(style: style_of([("n", "{book}n")])) == """
+    @prefix n: <http://example.org/book/n> .
+
+    n:1 <http://example.org/book/p> n:2 .
+
+    """
+}
