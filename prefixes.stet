@@ -1,5 +1,6 @@
-// Chooses which namespaces get a prefix, and what to call each.
+// Chooses the base and the prefixes that a document declares, and spells its IRIs with them.
 
+import ./bases
 import ./grammar
 import ./names
 import ./styles { Prefix, Style }
@@ -32,6 +33,7 @@ pub type Prefixes {
   pub readonly names: Map<Text, Text>,
   // The ones that were given, sorted by namespace.
   given: List<Prefix>,
+  pub readonly base: Text?,
 }
   claim are_usable(@names)
 
@@ -39,6 +41,7 @@ pub type Prefixes {
 pub data Uses {
   // The positions of the style's prefixes that are used.
   given: Set<Size> = Set(),
+  needs_base: Bool = false,
   // How many times the document has a name from each namespace, where the style has no form for it.
   others: Map<Text, Size> = Map(),
 }
@@ -46,6 +49,8 @@ pub data Uses {
 pub fn Uses.add(edit self, iri: Str, count: Size, style: Style) {
   if styles.find_best(style.by_namespace, iri) is some(position) {
     @given.add(position)
+  } else if style.base is some(base) and bases.reference(base, iri) is not none {
+    @needs_base = true
   } else if style.invents_prefixes and names.split(iri) is some((namespace, _)) {
     @others.get_or_insert(namespace, 0) += count
   }
@@ -56,7 +61,7 @@ pub fn choose(uses: Uses, style: Style) -> Prefixes {
   var chosen = invent(uses.others, style)
   for prefix in given { chosen[prefix.namespace] = prefix.name }
 
-  Prefixes { names: chosen, given }
+  Prefixes { names: chosen, given, base: if uses.needs_base { style.base } else { none } }
 }
 
 // Returns a name for each namespace that's used often enough to pay for one.
@@ -176,14 +181,15 @@ fn telling_words(text: Str) -> List<Text> {
     .filter(word => word.size > 1 and not filler_words.has(word))
 }
 
-// Returns the lines that begin the document, in order of their names.
+// Returns the lines that begin the document, with the prefixes in order of their names.
 pub fn Prefixes.header(self) -> Text {
   claim @are_declared_by(result)
 
-  if @names.is_empty() { return "" }
+  if @names.is_empty() and @base is none { return "" }
+  base_line = if @base is some(base) { "@base <{base}> .\n" } else { "" }
   by_name = @names.entry_list().sorted_by(entry => entry.value[..])
   lines = by_name.map(entry => declaration(entry.value, entry.key))
-  header = lines.join("") + "\n"
+  header = base_line + lines.join("") + "\n"
   prove @are_declared_as(header, Declarations {
     entries: by_name,
     lines: lines.map(line => line.bytes),
@@ -199,6 +205,8 @@ pub fn Prefixes.spelling(self, iri: Str) -> Text {
   if styles.find_best(@given, iri) is some(position) {
     prefix = @given[position]
     "{prefix.name}:{iri[prefix.namespace.size..]}"
+  } else if @base is some(base) and bases.reference(base, iri) is some(reference) {
+    "<{reference}>"
   } else if names.split(iri) is some((namespace, local)) and @names.get(namespace) is some(name) {
     "{name}:{local}"
   } else {

@@ -1,5 +1,6 @@
 // A caller's house style, and what it refuses.
 
+import ./bases
 import ./names
 import ./terms
 
@@ -10,6 +11,7 @@ pub type StyleProblem =
   | name_taken(Text)
   // This namespace already has another name.
   | namespace_taken(Text)
+  | bad_base(Text)
 
 StyleProblem is Shown {
   fn text(self) -> Text {
@@ -18,6 +20,8 @@ StyleProblem is Shown {
       :bad_namespace(iri) => "the namespace <{iri}> isn't an absolute IRI that Turtle can write"
       :name_taken(name) => "the name \"{name}\" already stands for another namespace"
       :namespace_taken(iri) => "the namespace <{iri}> already has another name"
+      :bad_base(iri) =>
+        "the base <{iri}> isn't an IRI like https://host/path, with no ?, #, or . or .. segment"
     }
   }
 }
@@ -28,11 +32,12 @@ pub data Prefix { name: Text, namespace: Text }
 pub type Style {
   internal readonly by_namespace: List<Prefix>,
   names: List<Text>,
+  internal readonly base: Text?,
   internal readonly invents_prefixes: Bool,
 }
 
 pub fn Style.new(invents_prefixes: Bool = true) -> Style {
-  Style { by_namespace: [], names: [], invents_prefixes }
+  Style { by_namespace: [], names: [], base: none, invents_prefixes }
 }
 
 // Gives a namespace a name, unless it has that name already. A refusal changes nothing.
@@ -48,6 +53,13 @@ pub fn Style.add_prefix(edit self, name: Str, namespace: Str) fails StyleProblem
 
   @by_namespace.insert(place, prefix)
   @names.insert(@names.partition_point(other => other < name), name)
+}
+
+// Sets the IRI that others are written relative to, in place of any earlier one. A refusal changes
+// nothing.
+pub fn Style.set_base(edit self, base: Str) fails StyleProblem {
+  if not bases.is_base(base) { fail :bad_base(base) }
+  @base = base
 }
 
 internal fn Style.has_name(self, name: Str) -> Bool {

@@ -7,26 +7,12 @@ test "any name that Turtle allows is accepted, and case matters" {
 
 test "a name that Turtle doesn't allow is refused, and so is a keyword in any case" {
   var style = Style.new()
-  name = each(
-    "1a",
-    "_a",
-    "a.",
-    "ex:",
-    "a b",
-    "-a",
-    ".a",
-    "·a",
-    "a%20",
-    "a×",
-    ":",
-    "Base",
-    "PREFIX",
-    "graph",
-    "tRue",
-    "false",
-  )
+  refused = [
+    "1a", "_a", "a.", "ex:", "a b", "-a", ".a", "·a", "a%20", "a×", ":", "Base", "PREFIX", "graph",
+    "tRue", "false",
+  ]
 
-  expect style.add_prefix(name, "http://e.org/") fails :bad_name(_)
+  expect style.add_prefix(each(refused), "http://e.org/") fails :bad_name(_)
   expect style == Style.new()
 }
 
@@ -55,8 +41,31 @@ test "a prefix with several faults is refused for the first" {
   expect style.add_prefix("ex", "http://f.org/") fails :name_taken("ex")
 }
 
+test "a base needs :// after its scheme and then a plain path, and replaces the one before" {
+  var style = Style.new()
+  for base in ["https://e.org/", "file:///data/a.ttl", "http://../.a/.../%2e//", "a:///"] {
+    style.set_base(base)
+    expect style.base == base
+  }
+
+  before = style
+  refused = [
+    "data/", "urn:isbn:", "https://e.org", "https://e.org/a#", "https://e.org/?q",
+    "https://e.org/a/../", "https://e.org/.", "https://e.org?/", "https://e.org/a b", "file:/a/b/",
+    "jar:file:///a/", "//e.org/", "",
+  ]
+
+  for base in refused { expect style.set_base(base) fails :bad_base(_) }
+  expect style == before
+}
+
 test "a style's problem names what was refused" {
-  problem: StyleProblem =
-    each(:bad_name("x:y"), :bad_namespace("x:y"), :name_taken("x:y"), :namespace_taken("x:y"))
+  problem: StyleProblem = each(
+    :bad_name("x:y"),
+    :bad_namespace("x:y"),
+    :name_taken("x:y"),
+    :namespace_taken("x:y"),
+    :bad_base("x:y"),
+  )
   expect "{problem}".contains("x:y")
 }

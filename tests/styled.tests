@@ -26,7 +26,8 @@ fn spelling(iri: Str, style: Style) -> Text {
 
 test "Wikidata's prefixes are used, and those that only shorthands stand for aren't declared" {
   (wd, wdt) = ("http://www.wikidata.org/entity/", "http://www.wikidata.org/prop/direct/")
-  style = style_of([("wd", wd), ("wdt", wdt), ("rdf", rdf), ("xsd", xsd)])
+  var style = style_of([("wd", wd), ("wdt", wdt), ("rdf", rdf), ("xsd", xsd)])
+  if each(false, true) { style.set_base("https://e.org/") }
   var graph = Graph.new()
   expect graph.to_turtle(style: style) == ""
 
@@ -132,6 +133,55 @@ test "only the uses that the caller's prefixes leave count toward an invented on
     @prefix n: <http://example.org/book/n> .
 
     n:1 <http://example.org/book/p> n:2 .
+
+    """
+}
+
+fn under_base(iri: Str) -> Text {
+  var style = Style.new(invents_prefixes: false)
+  style.set_base("https://e.org/data/")
+  spelling(iri, style)
+}
+
+test under_base {
+  "https://e.org/data/"          => "<>"
+  "https://e.org/data/set/1"     => "<set/1>"
+  "https://e.org/data/#top"      => "<#top>"
+  "https://e.org/data/?q=a:b"    => "<?q=a:b>"
+  "https://e.org/data/set/a:b"   => "<set/a:b>"
+  "https://e.org/data/a//.b/%2e" => "<a//.b/%2e>"
+  "https://e.org/data/a#/../b"   => "<a#/../b>"
+  "https://e.org/data/a:b"       => "<https://e.org/data/a:b>"
+  "https://e.org/data/:b"        => "<https://e.org/data/:b>"
+  "https://e.org/data//x"        => "<https://e.org/data//x>"
+  "https://e.org/data/a/../b"    => "<https://e.org/data/a/../b>"
+  "https://e.org/data/."         => "<https://e.org/data/.>"
+  "https://e.org/data/..?q"      => "<https://e.org/data/..?q>"
+  "https://e.org/other"          => "<https://e.org/other>"
+}
+
+test "a prefix comes before the base, and a base that ends in a name takes no more of a path" {
+  pizza = "https://e.org/pizza"
+  var style = style_of([("p", "{pizza}#")]), graph = Graph.new()
+  style.set_base(pizza)
+  for rest in ["#a(b)", "/1", "s"] { graph.add(:iri(pizza), "{pizza}#has", :iri(pizza + rest)) }
+  graph.add(:iri(pizza), "{pizza}#has", :typed("x", "{pizza}#t"))
+  expect graph.to_turtle(style: style) == """
+    @base <https://e.org/pizza> .
+    @prefix p: <https://e.org/pizza#> .
+
+    <> p:has <#a(b)>, <https://e.org/pizza/1>, <https://e.org/pizzas>, "x"^^p:t .
+
+    """
+}
+
+test "the base comes before an invented prefix" {
+  var style = style_of([("book", "http://one.example/"), ("book2", "http://two.example/")])
+  style.set_base("http://example.org/")
+  expect one_triple(book, "a", "b", "c").to_turtle(style: style) == """
+    @base <http://example.org/> .
+
+    <book/a> <book/b> <book/c> .
 
     """
 }
