@@ -1,8 +1,9 @@
 // A strict Turtle reader for the tests, written from the W3C grammar. It calls none of the writer's
-// code. It leaves out @base, long and single-quoted strings, comments and escapes in names.
+// code. It leaves out long and single-quoted strings, comments and escapes in names.
 
 import scan { Scanner }
 import turtle { Term }
+import ./references
 
 pub const rdf = "http://www.w3.org/1999/02/22-rdf-syntax-ns#"
 pub const xsd = "http://www.w3.org/2001/XMLSchema#"
@@ -13,11 +14,14 @@ pub data Triple { subject: Term, predicate: Text, object: Term }
 pub data Document {
   // Each triple that's stated, as often as it's stated.
   triples: List<Triple> = [],
+  base: Text? = none,
   namespaces: Map<Text, Text> = Map(),
   // How many bytes longer the names with each prefix would be in full.
   savings: Map<Text, Int> = Map(),
-  // Each IRI that a statement writes in angle brackets.
+  // Each IRI that a statement writes in full.
   full_iris: List<Text> = [],
+  // Each IRI that a statement spells out in any form, and its text.
+  spellings: List<(Text, Text)> = [],
   // The nodes in brackets and the cells of lists get the labels "#1", "#2" and so on.
   unlabeled_count: Int = 0,
   // How many brackets and lists each of those nodes is inside, counting its own.
@@ -36,6 +40,9 @@ pub fn read(text: Str) -> Document {
   while input.skip_to_token() is not none {
     if input.eat("@prefix") {
       document.directive(edit input)
+    } else if input.eat("@base") {
+      input.expect_token("<")
+      document.base = absolute_iri_body(edit input)
     } else {
       document.statement(edit input)
     }
@@ -51,7 +58,7 @@ fn Document.directive(edit self, edit input: Scanner) {
   name = name_part(edit input, is_base_char, is_name_char)
   if not input.eat(":") or @namespaces.has(name) { fail input.error("expected a new prefix") }
   input.expect_token("<")
-  @namespaces[name] = iri_body(edit input)
+  @namespaces[name] = absolute_iri_body(edit input)
 }
 
 fn Document.statement(edit self, edit input: Scanner) {
@@ -130,12 +137,26 @@ fn Document.collection(edit self, edit input: Scanner, depth: Int) -> Term {
 }
 
 fn Document.iri(edit self, edit input: Scanner) -> Text {
-  if input.eat_token("<") {
-    iri = iri_body(edit input)
-    @full_iris.push(iri)
-    return iri
+  _ = input.skip_to_token()
+  start = input.offset()
+  iri = if input.eat("<") { @reference(edit input) } else { @prefixed_name(edit input) }
+  @spellings.push((iri, input.text_since(start)))
+  iri
+}
+
+// This reader doesn't know where the document came from, so it has no base but the document's.
+fn Document.reference(edit self, edit input: Scanner) -> Text {
+  reference = iri_body(edit input)
+  if references.has_scheme(reference) {
+    @full_iris.push(reference)
+    return reference
   }
 
+  base = @base else fail input.error("the base isn't declared")
+  references.resolve(base, reference)
+}
+
+fn Document.prefixed_name(edit self, edit input: Scanner) -> Text {
   prefix = name_part(edit input, is_base_char, is_name_char)
   if not input.eat(":") { fail input.error("expected an IRI") }
   namespace = @namespaces.get(prefix) else fail input.error("the prefix isn't declared")
@@ -153,6 +174,12 @@ fn Document.iri(edit self, edit input: Scanner) -> Text {
 fn iri_body(edit input: Scanner) -> Text {
   iri = input.eat_chars_while(c => c > ' ' and not "<>\"\{}|^`\\".char_list().has(c))
   if not input.eat(">") { fail input.error("expected >") }
+  iri
+}
+
+fn absolute_iri_body(edit input: Scanner) -> Text {
+  iri = iri_body(edit input)
+  if not references.has_scheme(iri) { fail input.error("expected an IRI in full") }
   iri
 }
 
@@ -266,4 +293,10 @@ test "the reader rejects what isn't Turtle" {
     each("f:a", "e:-a", "e:a.", "e:%4", "<a b>", "_:", "_:-", `"\x"`, "\"\n\"", `""@`, "1e", "(")
   expect read("@prefix e: <e:> . e:s e:p {object} .") fails
   expect read("( 1 ) .") fails
+}
+
+test "the reader resolves an IRI only against a base that the document declares" {
+  expect read("@base <e://h/a/b> . <> <c> <../d#e> .").triples
+    == [Triple { subject: :iri("e://h/a/b"), predicate: "e://h/a/c", object: :iri("e://h/d#e") }]
+  expect read(each("<e:s> <e:p> <o> .", "@base <a/> .", "@prefix e: <a/> .")) fails
 }
