@@ -6,6 +6,7 @@ import turtle { Depth, Graph, Term }
 import ./layout_rules
 import ./prefix_rules
 import ./reader { Triple, has_label, xsd }
+import ./style_rules { Model }
 
 pub fn graph_of(triples: [Triple]) -> Graph {
   var graph = Graph.new()
@@ -13,23 +14,26 @@ pub fn graph_of(triples: [Triple]) -> Graph {
   graph
 }
 
-pub fn expect_round_trip(triples: [Triple], depth_limit: Depth = 32) {
-  text = graph_of(triples).to_turtle(depth_limit)
+pub fn expect_round_trip(triples: [Triple], depth_limit: Depth = 32, model: Model = Model {}) {
+  style = model.style()
+  text = graph_of(triples).to_turtle(depth_limit, style)
   expect states_exactly(text, triples)
-  expect graph_of(triples.reversed()).to_turtle(depth_limit) == text
+  expect graph_of(triples.reversed()).to_turtle(depth_limit, style) == text
   for seed in 0..2 {
-    expect graph_of(shuffled(triples, seed)).to_turtle(depth_limit) == text
+    reordered = Model { ..model, prefixes: shuffled(model.prefixes, seed) }.style()
+    expect graph_of(shuffled(triples, seed)).to_turtle(depth_limit, reordered) == text
   }
 
   document = reader.read(text)
   expect layout_rules.fault(document, depth_limit) == none
-  expect prefix_rules.fault(document) == none
+  expect prefix_rules.fault(document, model) == none
+  expect style_rules.fault(text, document, model) == none
 }
 
-fn shuffled(take triples: List<Triple>, seed: Int) -> List<Triple> {
+fn shuffled<T>(take items: List<T>, seed: Int) -> List<T> {
   var rng = random.new(seed)
-  rng.shuffle(edit triples)
-  triples
+  rng.shuffle(edit items)
+  items
 }
 
 // Whether the document states each distinct triple once and nothing else. A label says which node

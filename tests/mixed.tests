@@ -4,6 +4,7 @@
 import random { Rng }
 import turtle { Depth, Term }
 import ./checks { expect_round_trip, graph_of }
+import ./generated_styles { style_for }
 import ./reader { Triple, rdf, xsd }
 
 // Labels and strings are joined from these.
@@ -137,6 +138,16 @@ fn Maker.object(edit self) -> Term {
 test "a large graph of mixed shapes and awkward terms reads back the same" (seed: u64) {
   triples = generated(seed)
   for depth_limit in [Depth(seed % 6), 32] { expect_round_trip(triples, depth_limit) }
+}
+
+test "such a graph reads back the same in any style, with the same order and layout" (seed: u64) {
+  triples = generated(seed)
+  model = style_for(triples, seed)
+  expect_round_trip(triples, model: model)
+
+  plain = reader.read(graph_of(triples).to_turtle())
+  styled = reader.read(graph_of(triples).to_turtle(style: model.style()))
+  expect styled.triples == plain.triples and styled.cells == plain.cells
 }
 
 test "the generated graphs have what they're meant to mix" {

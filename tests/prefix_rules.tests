@@ -1,14 +1,16 @@
-// The rules for prefixes, as a reader of the document can check them.
+// The rules for invented prefixes, as a reader of the document can check them.
 
 import turtle { Graph }
 import ./reader { Document }
+import ./style_rules { Model }
 
 pub type Fault = wasteful_prefix | prefix_not_used | missing_prefix
 
 const digits = ascii_set("0123456789")
 
-pub fn fault(document: Document) -> Fault? {
+pub fn fault(document: Document, model: Model = Model {}) -> Fault? {
   for name, namespace in document.namespaces {
+    if model.has_name(name) { continue }
     saved = document.savings.get(name) else return :wasteful_prefix
     if saved <= cost(name, namespace) { return :wasteful_prefix }
   }
@@ -20,9 +22,8 @@ pub fn fault(document: Document) -> Fault? {
 
   for namespace, uses in uses_in_full {
     if document.namespaces.any((_, declared) => declared == namespace) { return :prefix_not_used }
-    if pays("x", namespace, uses) and pays(free_name(document, namespace, uses), namespace, uses) {
-      return :missing_prefix
-    }
+    if not model.invents_prefixes or not pays("x", namespace, uses) { continue }
+    if pays(free_name(document, namespace, uses, model), namespace, uses) { return :missing_prefix }
   }
 
   none
@@ -42,21 +43,21 @@ fn namespace_of(iri: Str) -> Text? {
   (namespace, local) = (iri[..start], iri[start..])
   is_in_host = namespace.contains("://") and namespace.count("/") == 2 and not namespace.has('#')
   if local.is_empty() or is_in_host { return none }
-
-  trial = reader.read("@prefix p: <{namespace}> . p:{local} a <e:T> .") catch _ { return none }
-  if trial.triples[0].subject == :iri(iri) { namespace } else { none }
+  if reader.is_local_name(local) { namespace } else { none }
 }
 
-// Returns the name that's left for this namespace, once the busier ones have had theirs.
-fn free_name(document: Document, namespace: Str, uses: Int) -> Text {
+// Returns the name that's left for this namespace, once the caller and busier ones have theirs.
+fn free_name(document: Document, namespace: Str, uses: Int, model: Model) -> Text {
   stem = name_without_rivals(namespace)
   rivals = document.namespaces.count((name, rival) => {
+    if model.has_name(name) { return false }
     rival_uses = document.savings[name] / saving(name, rival)
     is_ahead = rival_uses > uses or (rival_uses == uses and rival < namespace)
     is_ahead and name.trim_end_chars(digits) == stem
   })
 
-  if rivals == 0 { stem } else { "{stem}{rivals + 1}" }
+  numbered = List.filled_by(rivals + model.prefixes.size, n => "{stem}{n + 2}")
+  ([stem] + numbered).filter(name => not model.has_name(name))[rivals]
 }
 
 // Asks the writer, with enough uses to pay for a prefix that saves a single byte on each. If it

@@ -53,6 +53,12 @@ pub fn read(text: Str) -> Document {
   document
 }
 
+// Whether the text can follow a prefix's colon as it is. It may be empty.
+pub fn is_local_name(text: Str) -> Bool {
+  trial = read("@prefix p: <e:> . p:{text} a <e:T> .") catch _ { return false }
+  trial.triples[0].subject == :iri("e:{text}")
+}
+
 fn Document.directive(edit self, edit input: Scanner) {
   _ = input.skip_to_token()
   name = name_part(edit input, is_base_char, is_name_char)

@@ -1,8 +1,9 @@
 // Writes generated graphs, and reads them back.
 
-import turtle { Term }
+import turtle { Style, Term }
 import ./checks { expect_round_trip, graph_of }
 import ./reader { Triple, rdf, xsd }
+import ./style_rules { Model }
 
 // There are few of each, so that the triples often share nodes and form cycles and chains.
 type Name = a | b | c | d | e | web | nil
@@ -171,18 +172,39 @@ fn heavy_use(iri: Str) -> List<Triple> {
   objects.map(object => Triple { subject: :iri(iri), predicate: iri, object })
 }
 
-test "an IRI reads back the same, whatever character is in its local name" {
+// Returns printable ASCII and the characters at which the grammar changes, if an IRI can have them.
+fn telling_characters() -> List<Char> {
   // These are the first and last characters of each range in the grammar, and their neighbors.
   edges = [
     0xb7, 0xc0, 0xd7, 0xf7, 0x300, 0x370, 0x37e, 0x2000, 0x200c, 0x200e, 0x203f, 0x2041, 0x2070,
     0x2190, 0x2c00, 0x2ff0, 0x3001, 0xd7fe, 0xf900, 0xfdd0, 0xfdf0, 0xfffe, 0x10000, 0xf0000,
   ]
   codes = List.filled_by(0x5f, i => 0x21 + i) + edges.flat_map(edge => [edge - 1, edge, edge + 1])
-  for code in codes {
-    c = Char.of(u32(code)) else panic("no surrogate is listed")
-    if "<>\"\{}|^`\\".char_list().has(c) { continue }
+  codes
+    .map(code => Char.of(u32(code)) else panic("no surrogate is listed"))
+    .filter(c => not "<>\"\{}|^`\\".char_list().has(c))
+}
+
+test "an IRI reads back the same, whatever character is in its local name" {
+  things = "http://example.org/things/"
+  model = each(Model {}, Model { prefixes: [("t", things)], base: things })
+  for c in telling_characters() {
     for local in ["{c}", "{c}a", "a{c}", "a{c}b", "a{c}41"] {
-      expect_round_trip(heavy_use("http://example.org/things/{local}"))
+      expect_round_trip(heavy_use(things + local), model: model)
+    }
+  }
+}
+
+test "a prefix's name is accepted just when a reader would take it, whatever character is in it" {
+  for c in telling_characters() {
+    for name in ["{c}", "{c}a", "a{c}", "a{c}b"] {
+      document = reader.read("@prefix {name}: <e:> .") catch _ { reader.Document {} }
+      model = Model { prefixes: [(name, "e:")] }
+      if document.namespaces.has(name) {
+        expect_round_trip(heavy_use("e:a"), model: model)
+      } else {
+        expect model.style() fails :bad_name(_)
+      }
     }
   }
 }
