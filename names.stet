@@ -6,8 +6,6 @@ import ./terms { is_writable_iri }
 // These are legal as prefixes, but a simple reader would take them for the keyword.
 const keywords: List<Text> = ["base", "false", "graph", "prefix", "true"]
 
-const needs_backslash = ascii_set("~!$&'()*+,;=/?#@")
-
 pub fn is_keyword(name: Str) -> Bool { keywords.any(word => word.equals_no_case_ascii(name)) }
 
 // PN_PREFIX, or nothing.
@@ -45,8 +43,13 @@ pub fn split(iri: Str) -> (Str, Str)? {
 // No local name of this IRI can start before this offset.
 pub fn earliest_local_start(iri: Str) -> Size {
   if iri.ends_with(".") { return iri.size }
-  last = iri.bytes.find_last_where(c => needs_backslash.has(c)) else return 0
-  last + 1
+
+  var before = iri, start = iri.size
+  while before.next_back() is some(c) and fits_in_local_name(c, iri[start..], false) {
+    start = before.size
+  }
+
+  start
 }
 
 // PN_LOCAL, apart from its backslashes.
@@ -60,17 +63,19 @@ pub fn is_local_name(local: Str) -> Bool {
     invariant grammar.has_local_characters(local, true)
       == grammar.has_local_characters(rest, is_first)
 
-    is_allowed = if c == '%' {
-      rest.size >= 2 and rest.bytes[..2].all(digit => digit.to_digit(16) is not none)
-    } else {
-      c == ':' or may_start(c) or (not is_first and may_only_follow(c))
-    }
-
-    if not is_allowed { return false }
+    if not fits_in_local_name(c, rest, is_first) { return false }
     is_first = false
   }
 
   true
+}
+
+fn fits_in_local_name(c: Char, after: Str, is_first: Bool) -> Bool {
+  if c == '%' {
+    after.size >= 2 and after.bytes[..2].all(digit => digit.to_digit(16) is not none)
+  } else {
+    c == ':' or may_start(c) or (not is_first and may_only_follow(c))
+  }
 }
 
 table may_start(c: Char) -> Bool {
