@@ -1,10 +1,13 @@
 // Which IRIs can be a document's base, and which can be written relative to one.
 
+import ./resolving
 import ./terms
 
 const path_ends = ascii_set("?#")
 
 pub fn is_base(iri: Str) -> Bool {
+  claim result == can_be_base(iri)
+
   if terms.iri_problem(iri) is not none or iri.has('?') or iri.has('#') { return false }
   after_scheme = iri.cut(':').1 else return false
   after_slashes = after_scheme.strip_prefix("//") else return false
@@ -24,5 +27,11 @@ pub fn reference(base: Str, iri: Str) -> Str? {
 }
 
 fn has_dot_segment(path: [u8]) -> Bool {
+  claim result == resolving.has_dot_segment(path)
+
   path.split('/').any(segment => segment == "." or segment == "..")
+}
+
+pub spec fn can_be_base(iri: [u8]) -> Bool {
+  terms.is_writable_iri(iri) and resolving.is_plain_base(iri)
 }

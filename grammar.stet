@@ -81,9 +81,20 @@ pub spec fn is_label(text: [u8]) -> Bool {
     and every c in text { is_letter(c) or c is '0'..='9' | '_' | '-' | '.' }
 }
 
-// PN_PREFIX, with only ASCII letters and digits.
+// PNAME_NS before its colon: (PN_CHARS_BASE ((PN_CHARS | '.')* PN_CHARS)?)?
 pub spec fn is_prefix_name(text: [u8]) -> Bool {
-  text.size > 0 and is_letter(text[0]) and every c in text { is_letter(c) or c is '0'..='9' }
+  text.last() != '.' and has_prefix_characters(text, true)
+}
+
+pub spec fn has_prefix_characters(text: [u8], is_at_start: Bool) -> Bool {
+  decreases text.size
+
+  if text.size == 0 { return true }
+  if not utf8_whole(text, 0) { return false }
+  code = utf8_point(text, 0)
+  is_allowed = is_base_character(code)
+    or (not is_at_start and (text[0] is '_' | '0'..='9' | '-' | '.' or is_joiner(code)))
+  is_allowed and has_prefix_characters(text[utf8_width(text[0])..], false)
 }
 
 // PN_LOCAL: (PN_CHARS_U | ':' | [0-9] | PERCENT)
@@ -101,8 +112,7 @@ pub spec fn has_local_characters(text: [u8], is_at_start: Bool) -> Bool {
   is_allowed = is_base_character(code)
     or text[0] is '_' | ':' | '0'..='9'
     or (text is ['%', high, low, ..] and is_hex_digit(high) and is_hex_digit(low))
-    or (not is_at_start
-      and (text[0] is '-' | '.' or code is 0xb7 | 0x300..=0x36f | 0x203f..=0x2040))
+    or (not is_at_start and (text[0] is '-' | '.' or is_joiner(code)))
   is_allowed and has_local_characters(text[utf8_width(text[0])..], false)
 }
 
@@ -112,6 +122,9 @@ spec fn is_base_character(code: Int) -> Bool {
     or code is 0x37f..=0x1fff | 0x200c..=0x200d | 0x2070..=0x218f | 0x2c00..=0x2fef
     or code is 0x3001..=0xd7ff | 0xf900..=0xfdcf | 0xfdf0..=0xfffd | 0x10000..=0xeffff
 }
+
+// What PN_CHARS adds outside ASCII.
+spec fn is_joiner(code: Int) -> Bool { code is 0xb7 | 0x300..=0x36f | 0x203f..=0x2040 }
 
 spec fn is_hex_digit(c: u8) -> Bool { c is '0'..='9' | 'a'..='f' | 'A'..='F' }
 

@@ -10,10 +10,15 @@ pub fn is_keyword(name: Str) -> Bool { keywords.any(word => word.equals_no_case_
 
 // PN_PREFIX, or nothing.
 pub fn is_prefix_name(name: Str) -> Bool {
+  claim result == grammar.is_prefix_name(name)
+
   if name.ends_with(".") { return false }
 
   var rest = name, is_first = true
   while rest.next_char() is some(c) {
+    invariant grammar.has_prefix_characters(name, true)
+      == grammar.has_prefix_characters(rest, is_first)
+
     if is_first and c is '0'..='9' | '_' { return false }
     if not may_start(c) and (is_first or not may_only_follow(c)) { return false }
     is_first = false

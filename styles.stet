@@ -1,6 +1,7 @@
 // A caller's house style, and what it refuses.
 
 import ./bases
+import ./grammar
 import ./names
 import ./terms
 
@@ -35,13 +36,45 @@ pub type Style {
   internal readonly base: Text?,
   internal readonly invents_prefixes: Bool,
 }
+  claim @by_namespace.strictly_sorted(sorts_before), @names.strictly_sorted((a, b) => a < b)
+  claim every prefix in @by_namespace {
+    is_good_name(prefix.name)
+      and terms.is_writable_iri(prefix.namespace)
+      and @names.has(prefix.name)
+  }
+
+  claim every name in @names { @reserves(name) }
+  claim @by_namespace.all_distinct(prefix => prefix.name)
+  claim if @base is some(base) { bases.can_be_base(base) }
 
 pub fn Style.new(invents_prefixes: Bool = true) -> Style {
+  claim every prefix: Prefix { not result.gives(prefix) }
+  claim result.base is none, result.invents_prefixes == invents_prefixes
+
   Style { by_namespace: [], names: [], base: none, invents_prefixes }
 }
 
 // Gives a namespace a name, unless it has that name already. A refusal changes nothing.
 pub fn Style.add_prefix(edit self, name: Str, namespace: Str) fails StyleProblem {
+  claim succeeds
+    == (is_good_name(name)
+      and terms.is_writable_iri(namespace)
+      and every other in old @by_namespace {
+        (other.name == name) == (other.namespace == namespace)
+      })
+
+  claim if fails { identical(self, old self) }
+
+  // The style gains this prefix and no other, and loses nothing.
+  claim if succeeds {
+    every other: Prefix {
+      @gives(other)
+        == ((other.name == name and other.namespace == namespace) or (old self).gives(other))
+    }
+  }
+
+  claim @base == old @base, @invents_prefixes == old @invents_prefixes
+
   if not names.is_prefix_name(name) or names.is_keyword(name) { fail :bad_name(name) }
   if terms.iri_problem(namespace) is not none { fail :bad_namespace(namespace) }
 
@@ -58,11 +91,17 @@ pub fn Style.add_prefix(edit self, name: Str, namespace: Str) fails StyleProblem
 // Sets the IRI that others are written relative to, in place of any earlier one. A refusal changes
 // nothing.
 pub fn Style.set_base(edit self, base: Str) fails StyleProblem {
+  claim succeeds == bases.can_be_base(base)
+  claim if succeeds { @base == base } else { identical(self, old self) }
+  claim @by_namespace == old @by_namespace, @invents_prefixes == old @invents_prefixes
+
   if not bases.is_base(base) { fail :bad_base(base) }
   @base = base
 }
 
 internal fn Style.has_name(self, name: Str) -> Bool {
+  claim result == @reserves(name)
+
   @names.get(@names.partition_point(other => other < name)) == name
 }
 
@@ -87,4 +126,38 @@ pub fn find_best(prefixes: [Prefix], iri: Str) -> Size? {
   }
 
   none
+}
+
+internal spec fn Style.gives(self, prefix: Prefix) -> Bool { @by_namespace.has(prefix) }
+
+internal spec fn Style.reserves(self, name: [u8]) -> Bool {
+  any prefix in @by_namespace { prefix.name.bytes == name }
+}
+
+pub spec fn sorts_before(one: Prefix, other: Prefix) -> Bool { one.namespace < other.namespace }
+
+spec fn is_good_name(name: [u8]) -> Bool {
+  grammar.is_prefix_name(name)
+    and not name.equals_no_case_ascii("base")
+    and not name.equals_no_case_ascii("prefix")
+    and not name.equals_no_case_ascii("graph")
+    and not name.equals_no_case_ascii("true")
+    and not name.equals_no_case_ascii("false")
+}
+
+internal spec fn Style.has_same_settings(self, other: Style) -> Bool {
+  @base == other.base
+    and @invents_prefixes == other.invents_prefixes
+    and every prefix: Prefix { @gives(prefix) == other.gives(prefix) }
+}
+
+pub proof fn order_leaves_no_trace(one: Style, other: Style) {
+  require one.has_same_settings(other)
+  claim identical(one, other)
+
+  prove every prefix in one.by_namespace { other.gives(prefix) }
+  prove every prefix in other.by_namespace { one.gives(prefix) }
+
+  same_members_sorted(one.by_namespace, other.by_namespace, sorts_before)
+  same_members_sorted(one.names, other.names, (a, b) => a < b)
 }
