@@ -16,7 +16,13 @@ pub fn is_base(iri: Str) -> Bool {
 
 // Returns what follows the base in the IRI, if a reader would resolve that to the IRI again.
 pub fn reference(base: Str, iri: Str) -> Str? {
+  proved require resolving.is_plain_base(base)
+  claim if result is some(rest) { base.bytes + rest.bytes == iri.bytes }
+  claim (result is not none)
+    == (iri.strip_prefix(base) is some(rest) and resolving.resolves_to(base, rest, iri))
+
   rest = try iri.strip_prefix(base)
+  proof resolving.when_resolving_appends(base, rest)
   path = rest.cut_in(path_ends).0
   if path.is_empty() { return rest }
 

@@ -15,7 +15,7 @@ const label_characters = ascii_set_where(c => c.is_letter() or c.is_digit() or c
 
 pub fn write(nodes: [Node], tokens: [Token], style: Style) -> Text {
   proved require every node in nodes { can_be_written(node.term) }
-  claim is_text_of(result, nodes, tokens)
+  claim is_text_of(result, nodes, tokens, style)
 
   chosen = prefixes.choose(count_uses(nodes, tokens, style), style)
   spellings = nodes.map(node => spelling(node.term, chosen))
@@ -64,7 +64,7 @@ pub fn write(nodes: [Node], tokens: [Token], style: Style) -> Text {
     spec pieces = pieces + [piece]
   }
 
-  prove is_made_of(text, Parts { chosen, spellings, header, pieces }, nodes, tokens)
+  prove is_made_of(text, Parts { chosen, spellings, header, pieces }, nodes, tokens, style)
   text
 }
 
@@ -88,7 +88,7 @@ fn unbroken_width(tokens: [Token], spellings: [Text]) -> Int {
 // once for many triples, doesn't make a prefix worth more.
 fn count_uses(nodes: [Node], tokens: [Token], style: Style) -> Uses {
   proved require every node in nodes { can_be_written(node.term) }
-  claim every namespace, _ in result.others { is_writable_iri(namespace) }
+  claim result.suit(style)
 
   var term_uses = List<Size>.filled(nodes.size, 0), uses = Uses {}
   for token in tokens {
@@ -145,13 +145,14 @@ pub spec data Parts {
 }
 
 // The text is some declarations, and then a piece for each token, and nothing else.
-pub spec fn is_text_of(text: [u8], nodes: [Node], tokens: [Token]) -> Bool {
-  any parts: Parts { is_made_of(text, parts, nodes, tokens) }
+pub spec fn is_text_of(text: [u8], nodes: [Node], tokens: [Token], style: Style) -> Bool {
+  any parts: Parts { is_made_of(text, parts, nodes, tokens, style) }
 }
 
-spec fn is_made_of(text: [u8], parts: Parts, nodes: [Node], tokens: [Token]) -> Bool {
+spec fn is_made_of(text: [u8], parts: Parts, nodes: [Node], tokens: [Token], style: Style) -> Bool {
   text == parts.header + parts.pieces.flat_map(piece => piece)
     and parts.chosen.are_declared_by(parts.header)
+    and parts.chosen.keep_to(style)
     and prefixes.are_usable(parts.chosen.names)
     and (every namespace, _ in parts.chosen.names { is_writable_iri(namespace) })
     and parts.spellings.size == nodes.size

@@ -47,11 +47,23 @@ pub fn split(iri: Str) -> (Str, Str)? {
 
 // No local name of this IRI can start before this offset.
 pub fn earliest_local_start(iri: Str) -> Size {
+  claim result <= iri.size, every at in 0..result { not grammar.is_local_name(iri.bytes[at..]) }
+
   if iri.ends_with(".") { return iri.size }
 
   var before = iri, start = iri.size
   while before.next_back() is some(c) and fits_in_local_name(c, iri[start..], false) {
+    invariant start <= iri.size, before.bytes == iri.bytes[..start]
+
     start = before.size
+  }
+
+  prove if start > 0 {
+    not grammar.has_local_characters(iri.bytes[before.size..], false)
+  }
+
+  prove every at in 0..before.size { not grammar.has_local_characters(iri.bytes[at..], true) } by {
+    ends_are_legal(iri.bytes[at..], true, before.size - at)
   }
 
   start
@@ -96,4 +108,16 @@ table may_start(c: Char) -> Bool {
 
 fn may_only_follow(c: Char) -> Bool {
   c is '-' | '.' | '\u{b7}' | '\u{300}'..='\u{36f}' | '\u{203f}'..='\u{2040}'
+}
+
+proof fn ends_are_legal(text: [u8], is_at_start: Bool, cut: Int) {
+  decreases cut
+  require 0 <= cut < text.size, text.is_boundary(cut)
+  claim if grammar.has_local_characters(text, is_at_start) {
+    grammar.has_local_characters(text[cut..], false)
+  }
+
+  if cut > 0 and utf8_whole(text, 0) {
+    ends_are_legal(text[utf8_width(text[0])..], false, cut - utf8_width(text[0]))
+  }
 }

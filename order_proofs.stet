@@ -1,13 +1,22 @@
-// Proves that the order in which triples were added makes no difference to the document.
+// Proves that the order in which triples and prefixes were added makes no difference to the
+// document.
 
 part of turtle
 
-pub proof fn order_is_ignored(one: Graph, other: Graph, depth_limit: Depth) {
-  require one.has_same_triples(other)
-  claim if one.to_turtle(depth_limit) returns text and other.to_turtle(depth_limit) returns same {
+pub proof fn order_is_ignored(
+  one: Graph,
+  other: Graph,
+  depth_limit: Depth,
+  style: Style,
+  other_style: Style,
+) {
+  require one.has_same_triples(other), style.has_same_settings(other_style)
+  claim if one.to_turtle(depth_limit, style) returns text
+      and other.to_turtle(depth_limit, other_style) returns same {
     text == same
   }
 
+  styles.order_leaves_no_trace(style, other_style)
   if one.nodes() returns nodes and other.nodes() returns others {
     nodes_are_the_same(one, other, nodes, others)
   }

@@ -3,6 +3,7 @@
 import ./bases
 import ./grammar
 import ./names
+import ./resolving
 import ./styles { Prefix, Style }
 import ./terms { is_writable_iri }
 
@@ -36,6 +37,8 @@ pub type Prefixes {
   pub readonly base: Text?,
 }
   claim are_usable(@names)
+  claim every prefix in @given { @names.get(prefix.namespace) == prefix.name }
+  claim if @base is some(base) { bases.can_be_base(base) }
 
 // What a document's IRIs call for.
 pub data Uses {
@@ -47,6 +50,8 @@ pub data Uses {
 }
 
 pub fn Uses.add(edit self, iri: Str, count: Size, style: Style) {
+  claim if (old self).suit(style) and is_writable_iri(iri) { @suit(style) }
+
   if styles.find_best(style.by_namespace, iri) is some(position) {
     @given.add(position)
   } else if style.base is some(base) and bases.reference(base, iri) is not none {
@@ -57,22 +62,50 @@ pub fn Uses.add(edit self, iri: Str, count: Size, style: Style) {
 }
 
 pub fn choose(uses: Uses, style: Style) -> Prefixes {
+  proved require uses.suit(style)
+  claim result.keep_to(style), every namespace, _ in result.names { is_writable_iri(namespace) }
+
+  // Any prefix that the caller didn't give saves space.
+  claim every namespace, name in result.names {
+    style.reserves(name)
+      or (uses.others.get(namespace) is some(count) and is_shorter_with(name, namespace, count))
+  }
+
+  // A namespace goes without a prefix only if the name that was left for it wouldn't save space.
+  claim every namespace, count in uses.others {
+    result.names.has(namespace)
+      or is_not_worth_naming(result.names, style, stem_for(namespace), namespace, count)
+  }
+
   given = uses.given.keys().sorted().map(position => style.by_namespace[position])
   var chosen = invent(uses.others, style)
-  for prefix in given { chosen[prefix.namespace] = prefix.name }
+  spec invented = chosen
+  prove every prefix in given { style.gives(prefix) }
+  for _done, prefix in given {
+    invariant every i in 0.._done { chosen.get(given[i].namespace) == given[i].name }
+    invariant every namespace, name in invented { chosen.get(namespace) == name }
+    invariant every namespace, name in chosen {
+      invented.get(namespace) == name or style.gives(Prefix { name, namespace })
+    }
+
+    chosen[prefix.namespace] = prefix.name
+  }
+
+  proof names_stay_taken(invented, chosen, style)
 
   Prefixes { names: chosen, given, base: if uses.needs_base { style.base } else { none } }
 }
 
 // Returns a name for each namespace that's used often enough to pay for one.
 fn invent(uses: Map<Text, Size>, style: Style) -> Map<Text, Text> {
+  claim are_usable(result), every _, name in result { not style.reserves(name) }
   claim every namespace, name in result {
     uses.get(namespace) is some(count) and is_shorter_with(name, namespace, count)
   }
 
-  // A namespace goes without a prefix only if the name that was left for it wouldn't save space.
   claim every namespace, count in uses {
-    result.has(namespace) or is_not_worth_naming(result, stem_for(namespace), namespace, count)
+    result.has(namespace)
+      or is_not_worth_naming(result, style, stem_for(namespace), namespace, count)
   }
 
   // If two namespaces want the same name, the busier one gets it, and the other a number after it.
@@ -90,7 +123,7 @@ fn invent(uses: Map<Text, Size>, style: Style) -> Map<Text, Text> {
   }
 
   for _done, candidate in candidates {
-    invariant are_usable(chosen)
+    invariant are_usable(chosen), every _, name in chosen { not style.reserves(name) }
     invariant every namespace, name in chosen {
       uses.get(namespace) is some(count) and is_shorter_with(name, namespace, count)
     }
@@ -100,14 +133,13 @@ fn invent(uses: Map<Text, Size>, style: Style) -> Map<Text, Text> {
       any stem, count in stem_counts { stem.bytes == stem_of(name) and number_of(name) <= count }
     }
 
-    invariant every stem, count in stem_counts {
-      count == 0 or (count > 0 and is_taken(chosen, with_number(stem, count)))
-    }
+    invariant every stem, count in stem_counts { are_taken(chosen, style, stem, count) }
 
     invariant every i in 0.._done {
       chosen.has(candidates[i].key)
         or is_not_worth_naming(
           chosen,
+          style,
           stem_for(candidates[i].key),
           candidates[i].key,
           candidates[i].value,
@@ -116,21 +148,38 @@ fn invent(uses: Map<Text, Size>, style: Style) -> Map<Text, Text> {
 
     stem = stem_for(candidate.key)
     edit earlier = stem_counts.get_or_insert(stem, 0)
-    var name = numbered(stem, earlier + 1)
-
-    // The caller's names count as earlier ones, so each is passed over only once.
-    while style.has_name(name) {
-      earlier += 1
-      name = numbered(stem, earlier + 1)
-    }
-
+    name = free_name(stem, edit earlier, style)
+    prove are_taken(chosen, style, stem, earlier)
     if saves_space(name, candidate.key, candidate.value) {
+      spec before = chosen
       chosen[candidate.key] = name
+      proof names_stay_taken(before, chosen, style)
+      prove is_taken(chosen, style, with_number(stem, earlier + 1))
       earlier += 1
+      prove are_taken(chosen, style, stem, earlier)
     }
   }
 
   chosen
+}
+
+// Returns the stem's next name that the caller didn't give. Those that the caller did give are
+// counted among the earlier ones, so that each is passed over only once.
+fn free_name(stem: Str, edit earlier: Int, style: Style) -> Text {
+  proved require is_stem(stem), earlier >= 0
+  claim earlier >= old earlier, result == numbered(stem, earlier + 1), not style.reserves(result)
+  claim every number in old earlier + 1..=earlier { style.reserves(with_number(stem, number)) }
+
+  loop {
+    invariant earlier >= old earlier
+    invariant every number in old earlier + 1..=earlier {
+      style.reserves(with_number(stem, number))
+    }
+
+    name = numbered(stem, earlier + 1)
+    if not style.has_name(name) { return name }
+    earlier += 1
+  }
 }
 
 // A name comes apart into its stem and its number, so no other pair gives the same one.
@@ -139,6 +188,7 @@ fn numbered(stem: Str, number: Int) -> Text {
   claim result.bytes == with_number(stem, number), grammar.is_prefix_name(result)
   claim stem_of(result) == stem.bytes, number_of(result) == number
 
+  proof alphanumerics_make_a_name(with_number(stem, number), true)
   if number == 1 { stem } else { "{stem}{number}" }
 }
 
@@ -214,20 +264,47 @@ pub fn Prefixes.spelling(self, iri: Str) -> Text {
   }
 }
 
-// Whether a reader who has seen these prefixes declared takes the text for this IRI.
+// Whether a reader who has seen these declarations takes the text for this IRI. Only a declared
+// base counts, so it doesn't matter where the document came from.
 pub spec fn Prefixes.spells(self, text: [u8], iri: [u8]) -> Bool {
-  (text == "<" + iri + ">" and is_writable_iri(iri)) or any namespace, name in @names {
-    namespace.bytes.is_prefix_of(iri)
-      and grammar.is_local_name(iri[namespace.size..])
-      and text == name.bytes + ":" + iri[namespace.size..]
+  (text == "<" + iri + ">" and is_writable_iri(iri))
+    or (@base is some(base) and is_relative_form(text, base, iri))
+    or any namespace, name in @names {
+      styles.fits(namespace, iri) and text == name.bytes + ":" + iri[namespace.size..]
+    }
+}
+
+spec fn is_relative_form(text: [u8], base: [u8], iri: [u8]) -> Bool {
+  if not base.is_prefix_of(iri) { return false }
+  rest = iri[base.size..]
+  text == "<" + rest + ">"
+    and terms.fits_in_brackets(rest)
+    and resolving.resolves_to(base, rest, iri)
+}
+
+// A name that the caller gave stands for no other namespace, any other name is one that the style
+// lets us invent, and any base is the caller's.
+pub spec fn Prefixes.keep_to(self, style: Style) -> Bool {
+  (@base is none or @base == style.base) and every namespace, name in @names {
+    (style.invents_prefixes or style.reserves(name)) and every prefix in style.by_namespace {
+      prefix.name != name or prefix.namespace == namespace
+    }
+  }
+}
+
+pub spec fn Uses.suit(self, style: Style) -> Bool {
+  every namespace, _ in @others {
+    style.invents_prefixes
+      and is_writable_iri(namespace)
+      and every prefix in style.by_namespace { prefix.namespace != namespace }
   }
 }
 
 pub spec data Declarations { entries: List<MapEntry<Text, Text>>, lines: List<List<u8>> }
 
-// The header declares each prefix once, in any order, and says nothing else.
+// The header declares any base, then each prefix once, in any order, and says nothing else.
 pub spec fn Prefixes.are_declared_by(self, header: [u8]) -> Bool {
-  if @names.is_empty() {
+  if @names.is_empty() and @base is none {
     header == ""
   } else {
     any order: Declarations { @are_declared_as(header, order) }
@@ -235,9 +312,10 @@ pub spec fn Prefixes.are_declared_by(self, header: [u8]) -> Bool {
 }
 
 spec fn Prefixes.are_declared_as(self, header: [u8], order: Declarations) -> Bool {
+  base_line = if @base is some(base) { "@base <" + base.bytes + "> .\n" } else { [] }
   is_permutation(order.entries, @names.entry_list())
     and order.lines == order.entries.map(entry => directive(entry.value, entry.key))
-    and header == order.lines.join("") + "\n"
+    and header == base_line + order.lines.join("") + "\n"
 }
 
 // Each name is one that Turtle allows, and stands for only one namespace.
@@ -260,18 +338,25 @@ spec fn directive(name: [u8], namespace: [u8]) -> [u8] {
 // Some number after the stem is no higher than its rivals make it, and still gives too long a name.
 spec fn is_not_worth_naming(
   chosen: Map<Text, Text>,
+  style: Style,
   stem: [u8],
   namespace: [u8],
   uses: Int,
 ) -> Bool {
   any rivals: Int {
-    (rivals == 0 or is_taken(chosen, with_number(stem, rivals)))
+    are_taken(chosen, style, stem, rivals)
       and not is_shorter_with(with_number(stem, rivals + 1), namespace, uses)
   }
 }
 
-spec fn is_taken(chosen: Map<Text, Text>, name: [u8]) -> Bool {
-  any _, taken in chosen { taken.bytes == name }
+spec fn are_taken(chosen: Map<Text, Text>, style: Style, stem: [u8], count: Int) -> Bool {
+  opaque
+
+  count >= 0 and every number in 1..=count { is_taken(chosen, style, with_number(stem, number)) }
+}
+
+spec fn is_taken(chosen: Map<Text, Text>, style: Style, name: [u8]) -> Bool {
+  style.reserves(name) or any _, taken in chosen { taken.bytes == name }
 }
 
 spec fn is_stem(word: [u8]) -> Bool {
@@ -285,3 +370,19 @@ spec fn with_number(stem: [u8], number: Int) -> [u8] {
 spec fn stem_of(name: [u8]) -> [u8] { name[..name.find_where(c => c is '0'..='9') else name.size] }
 
 spec fn number_of(name: [u8]) -> Int { parsed_int(name[stem_of(name).size..]) else 1 }
+
+proof fn alphanumerics_make_a_name(text: [u8], is_at_start: Bool) {
+  decreases text.size
+  require every c in text { c is 'a'..='z' | '0'..='9' }
+  require not is_at_start or text is ['a'..='z', ..]
+  claim grammar.has_prefix_characters(text, is_at_start)
+
+  if text.size > 0 { alphanumerics_make_a_name(text[1..], false) }
+}
+
+proof fn names_stay_taken(before: Map<Text, Text>, after: Map<Text, Text>, style: Style) {
+  require every namespace, name in before { after.get(namespace) == name }
+  claim every stem: Text, count: Int {
+    if are_taken(before, style, stem, count) { are_taken(after, style, stem, count) }
+  }
+}

@@ -1,4 +1,6 @@
-// A caller's house style, and what it refuses.
+// A caller's house style: what it accepts, and which of its prefixes suits an IRI.
+
+part style_proofs
 
 import ./bases
 import ./grammar
@@ -108,13 +110,30 @@ internal fn Style.has_name(self, name: Str) -> Bool {
 // Returns the position of the prefix with the longest namespace that fits the IRI. The prefixes are
 // sorted by namespace, so of those that begin the IRI, the longest comes last.
 pub fn find_best(prefixes: [Prefix], iri: Str) -> Size? {
+  claim if result is some(best) { best < prefixes.size and fits(prefixes[best].namespace, iri) }
+  claim if prefixes.strictly_sorted(sorts_before) {
+    every prefix in prefixes {
+      if fits(prefix.namespace, iri) {
+        result is some(best) and prefix.namespace.size <= prefixes[best].namespace.size
+      }
+    }
+  }
+
   if prefixes.is_empty() { return none }
 
   shortest = names.earliest_local_start(iri)
   var longest: Int = iri.size
   while longest >= shortest {
+    invariant longest <= iri.size
+    invariant if prefixes.strictly_sorted(sorts_before) {
+      every prefix in prefixes {
+        not fits(prefix.namespace, iri) or prefix.namespace.size <= longest
+      }
+    }
+
     start = iri.bytes[..longest]
     last = prefixes.partition_point(prefix => prefix.namespace.bytes <= start) - 1
+    proof last_has_every_start(prefixes, start, last)
     namespace = (try prefixes.get(last)).namespace
     if iri.strip_prefix(namespace) is some(rest)
         and (rest.is_empty() or names.is_local_name(rest)) {
@@ -122,10 +141,16 @@ pub fn find_best(prefixes: [Prefix], iri: Str) -> Size? {
     }
 
     // Any namespace that fits sorts before this one, and so begins it too.
-    longest = min(iri.common_prefix(namespace).size, namespace.size - 1)
+    longest = min(start.common_prefix(namespace).size, namespace.size - 1)
   }
 
   none
+}
+
+// The namespace begins the IRI, and leaves nothing or a local name.
+pub spec fn fits(namespace: [u8], iri: [u8]) -> Bool {
+  namespace.is_prefix_of(iri)
+    and (namespace.size == iri.size or grammar.is_local_name(iri[namespace.size..]))
 }
 
 internal spec fn Style.gives(self, prefix: Prefix) -> Bool { @by_namespace.has(prefix) }
@@ -149,15 +174,4 @@ internal spec fn Style.has_same_settings(self, other: Style) -> Bool {
   @base == other.base
     and @invents_prefixes == other.invents_prefixes
     and every prefix: Prefix { @gives(prefix) == other.gives(prefix) }
-}
-
-pub proof fn order_leaves_no_trace(one: Style, other: Style) {
-  require one.has_same_settings(other)
-  claim identical(one, other)
-
-  prove every prefix in one.by_namespace { other.gives(prefix) }
-  prove every prefix in other.by_namespace { one.gives(prefix) }
-
-  same_members_sorted(one.by_namespace, other.by_namespace, sorts_before)
-  same_members_sorted(one.names, other.names, (a, b) => a < b)
 }

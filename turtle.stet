@@ -101,7 +101,7 @@ pub fn Graph.to_turtle(self, depth_limit: Depth = 32, style: Style = Style.new()
   // The document states exactly the graph's triples, and keeps the rules for nesting and lists.
   // That a reader cuts the text into these same tokens is only tested.
   claim any stages: Stages {
-    @is_stated_by(result, stages) and is_well_laid_out(stages, depth_limit)
+    @is_stated_by(result, stages, style) and is_well_laid_out(stages, depth_limit)
   }
 
   nodes = @nodes()
@@ -109,7 +109,7 @@ pub fn Graph.to_turtle(self, depth_limit: Depth = 32, style: Style = Style.new()
   tokens = outline.of_graph(nodes, layout)
   text = document.write(nodes, tokens, style)
   spec stages = Stages { nodes, layout, tokens }
-  prove @is_stated_by(text, stages) and is_well_laid_out(stages, depth_limit)
+  prove @is_stated_by(text, stages, style) and is_well_laid_out(stages, depth_limit)
   text
 }
 
@@ -138,8 +138,8 @@ fn number_of(edit numbers: Map<Term, Size>, term: Term) -> Size {
 spec data Stages { nodes: List<Node>, layout: Layout, tokens: List<Token> }
 
 // The text spells tokens that state each of the graph's triples once, and nothing else.
-spec fn Graph.is_stated_by(self, text: [u8], stages: Stages) -> Bool {
-  document.is_text_of(text, stages.nodes, stages.tokens)
+spec fn Graph.is_stated_by(self, text: [u8], stages: Stages, style: Style) -> Bool {
+  document.is_text_of(text, stages.nodes, stages.tokens, style)
     and reading.states_exactly(stages.nodes, reading.read(stages.nodes, stages.tokens))
     and @is_grouped_as(stages.nodes)
     and grouping.facts_are_in_range(stages.nodes)
