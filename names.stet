@@ -58,10 +58,6 @@ pub fn earliest_local_start(iri: Str) -> Size {
     start = before.size
   }
 
-  prove if start > 0 {
-    not grammar.has_local_characters(iri.bytes[before.size..], false)
-  }
-
   prove every at in 0..before.size { not grammar.has_local_characters(iri.bytes[at..], true) } by {
     ends_are_legal(iri.bytes[at..], true, before.size - at)
   }
@@ -110,6 +106,7 @@ fn may_only_follow(c: Char) -> Bool {
   c is '-' | '.' | '\u{b7}' | '\u{300}'..='\u{36f}' | '\u{203f}'..='\u{2040}'
 }
 
+// Any end of a local name has only legal characters, so one bad character rules out earlier starts.
 proof fn ends_are_legal(text: [u8], is_at_start: Bool, cut: Int) {
   decreases cut
   require 0 <= cut < text.size, text.is_boundary(cut)

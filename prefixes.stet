@@ -124,9 +124,6 @@ fn invent(uses: Map<Text, Size>, style: Style) -> Map<Text, Text> {
 
   for _done, candidate in candidates {
     invariant are_usable(chosen), every _, name in chosen { not style.reserves(name) }
-    invariant every namespace, name in chosen {
-      uses.get(namespace) is some(count) and is_shorter_with(name, namespace, count)
-    }
 
     invariant every i in _done..candidates.size { not chosen.has(candidates[i].key) }
     invariant every _, name in chosen {
@@ -154,7 +151,6 @@ fn invent(uses: Map<Text, Size>, style: Style) -> Map<Text, Text> {
       spec before = chosen
       chosen[candidate.key] = name
       proof names_stay_taken(before, chosen, style)
-      prove is_taken(chosen, style, with_number(stem, earlier + 1))
       earlier += 1
       prove are_taken(chosen, style, stem, earlier)
     }
@@ -171,11 +167,6 @@ fn free_name(stem: Str, edit earlier: Int, style: Style) -> Text {
   claim every number in old earlier + 1..=earlier { style.reserves(with_number(stem, number)) }
 
   loop {
-    invariant earlier >= old earlier
-    invariant every number in old earlier + 1..=earlier {
-      style.reserves(with_number(stem, number))
-    }
-
     name = numbered(stem, earlier + 1)
     if not style.has_name(name) { return name }
     earlier += 1

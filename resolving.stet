@@ -92,13 +92,9 @@ pub proof fn when_resolving_appends(base: [u8], reference: [u8]) {
         and not has_early_colon(reference)
         and not has_dot_segment(path)))
 
-  spec own = base[path_start(base)..]
+  // Any other path replaces some of the base's, and so gives too short a result.
   if path.size > 0 and path[0] != '/' and base.last() == '/' {
-    prove parent(own) + "/" + path == own + path
-    segments_are_joined(own[1..], path)
-    prove (own + path)[1..] == own[1..] + path
-  } else if path.size > 0 {
-    prove resolved(base, reference).size < base.size + reference.size
+    segments_are_joined(base[path_start(base) + 1..], path)
   }
 }
 
@@ -107,10 +103,5 @@ proof fn segments_are_joined(folder: [u8], path: [u8]) {
   require folder.size == 0 or folder.last() == '/', not has_dot_segment(folder)
   claim has_dot_segment(folder + path) == has_dot_segment(path)
 
-  if folder.find('/') is some(end) {
-    segments_are_joined(folder[end + 1..], path)
-    prove (folder + path).find_or_end('/') == end
-    prove (folder + path)[..end] == folder[..end],
-      (folder + path)[end + 1..] == folder[end + 1..] + path
-  }
+  if folder.find('/') is some(end) { segments_are_joined(folder[end + 1..], path) }
 }

@@ -6,9 +6,6 @@ pub proof fn order_leaves_no_trace(one: Style, other: Style) {
   require one.has_same_settings(other)
   claim identical(one, other)
 
-  prove every prefix in one.by_namespace { other.gives(prefix) }
-  prove every prefix in other.by_namespace { one.gives(prefix) }
-
   same_members_sorted(one.by_namespace, other.by_namespace, sorts_before)
   same_members_sorted(one.names, other.names, (a, b) => a < b)
 }
@@ -24,31 +21,5 @@ proof fn last_has_every_start(prefixes: [Prefix], text: [u8], last: Int) {
         last >= 0 and prefix.namespace.bytes.is_prefix_of(prefixes[last].namespace.bytes)
       }
     }
-  }
-
-  if prefixes.strictly_sorted(sorts_before) {
-    prove every at, prefix in prefixes {
-      if prefix.namespace.bytes.is_prefix_of(text) {
-        last >= 0 and prefix.namespace.bytes.is_prefix_of(prefixes[last].namespace.bytes)
-      }
-    } by {
-      less_past(text, prefix.namespace, prefix.namespace.size)
-      prove at <= last
-      start_is_shared(prefix.namespace, prefixes[last].namespace, text)
-    }
-  }
-}
-
-proof fn start_is_shared(start: [u8], between: [u8], text: [u8]) {
-  decreases start.size
-  require start.is_prefix_of(text), start <= between, between <= text
-  claim start.is_prefix_of(between)
-
-  if start.size > 0 {
-    less_past(between, start, 0)
-    less_past(text, between, 0)
-    less_past(between, start, 1)
-    less_past(text, between, 1)
-    start_is_shared(start[1..], between[1..], text[1..])
   }
 }

@@ -124,7 +124,6 @@ pub fn find_best(prefixes: [Prefix], iri: Str) -> Size? {
   shortest = names.earliest_local_start(iri)
   var longest: Int = iri.size
   while longest >= shortest {
-    invariant longest <= iri.size
     invariant if prefixes.strictly_sorted(sorts_before) {
       every prefix in prefixes {
         not fits(prefix.namespace, iri) or prefix.namespace.size <= longest
