@@ -1,7 +1,7 @@
 # Notes
 
 ## Open questions
-None.
+- **Should a namespace that ends in `/.` or `/..` be used?** A namespace may end anywhere, so we write `http://e.org/.well-known` as `p:well-known` if `p` is `http://e.org/.`. That's right by Turtle, but a reader that removes dot segments from the namespace gets a different IRI, though the IRI itself has no such segment.
 
 ## Rules that must always hold
 1. In any style, a reader gets back exactly the distinct triples that I added, wherever it fetched the document from: none lost, none invented, none twice.

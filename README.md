@@ -1,5 +1,5 @@
 # turtle
-A Stet package that writes RDF triples as readable [Turtle](https://www.w3.org/TR/turtle/). Add triples in any order. It groups them by subject, invents prefixes that save space, nests anonymous nodes and folds chains of list cells into parentheses.
+A Stet package that writes RDF triples as readable [Turtle](https://www.w3.org/TR/turtle/). Add triples in any order. It groups them by subject, uses your prefixes and base, invents other prefixes that save space, nests anonymous nodes and folds chains of list cells into parentheses.
 
 ## Using it
 Add this folder to your project with `stet add DIR linked/turtle`, and then:
@@ -42,25 +42,84 @@ demo/main.stet is a longer example, with a list.
 | `add(subject, predicate, object)` | Adds a triple, unless it's there already. The predicate is an IRI's text |
 | `has(subject, predicate, object)` | Says whether a triple is there |
 | `size()` | Returns the number of distinct triples |
-| `to_turtle(depth_limit = 32)` | Returns the document. A node that would be inside more than `depth_limit` (0 to 256) brackets or lists gets a label and a statement of its own, so that readers can cope with a long chain. A list counts as one level, however long it is |
+| `to_turtle(depth_limit = 32, style = Style.new())` | Returns the document. A node that would be inside more than `depth_limit` (0 to 256) brackets or lists gets a label and a statement of its own, so that readers can cope with a long chain. A list counts as one level, however long it is |
 
 `add` fails with a `Problem` for a literal as a subject, a relative IRI, an IRI with a space, a control character below U+0020 or one of ``<>"{}|^`\``, a malformed language tag, the tags `base` and `prefix` (which a reader may take for directives), or `rdf:langString` without a tag.
 
+## Your own prefixes and base
+Set up a `Style` once, and write any graph in it.
+
+```stet
+import linked/turtle { Graph, Style }
+
+const wd = "http://www.wikidata.org/entity/"
+const wdt = "http://www.wikidata.org/prop/direct/"
+
+fn main() {
+  var style = Style.new()
+  style.add_prefix("wd", wd)
+  style.add_prefix("wdt", wdt)
+  style.set_base("https://example.org/")
+
+  var graph = Graph.new()
+  graph.add(:iri("https://example.org/book/1"), wdt + "P50", :iri(wd + "Q42"))
+  Console.print(graph.to_turtle(style: style))
+}
+```
+```turtle
+@base <https://example.org/> .
+@prefix wd: <http://www.wikidata.org/entity/> .
+@prefix wdt: <http://www.wikidata.org/prop/direct/> .
+
+<book/1> wdt:P50 wd:Q42 .
+```
+
+| Call | What it does |
+|-|-|
+| `Style.new(invents_prefixes = true)` | Makes a style with no prefixes and no base |
+| `add_prefix(name, namespace)` | Adds a prefix, unless it's there already. The name may be empty, and its case matters. The namespace may end anywhere |
+| `set_base(base)` | Sets the base, in place of any earlier one |
+
+| `StyleProblem` | What was refused |
+|-|-|
+| `:bad_name(name)` | A name that Turtle doesn't allow, or `base`, `prefix`, `graph`, `true` or `false` in any case |
+| `:bad_namespace(iri)` | An IRI that `add` would refuse |
+| `:name_taken(name)` | A second namespace for one name |
+| `:namespace_taken(iri)` | A second name for one namespace |
+| `:bad_base(iri)` | An IRI that `add` would refuse, that lacks `://` after its scheme or another `/` later, or that has a `?`, a `#`, or a `.` or `..` path segment |
+
+`a`, `()`, lists, plain strings, and bare numbers and Booleans use no prefix or base. Any other IRI takes the first form that fits, and only the base and prefixes that are used get declared.
+1. Your prefix with the longest namespace that leaves nothing, or a local name that needs no backslash, even if it saves no space.
+2. What follows the base, if a reader would resolve that to the same IRI.
+3. An invented prefix, if those are on and it saves space. It never has a name that you gave.
+4. The IRI in full.
+
+## Limits
+- Some readers remove `.` and `..` segments from an IRI, and so take `<http://e.org/a/../b>` for `<http://e.org/b>`. We keep them as they were given. Such a reader may do the same to a namespace, so avoid one like `http://e.org/.` for `http://e.org/.well-known`.
+- We don't check IRIs and language tags against their RFCs (3987 and BCP 47), but only against Turtle's grammar. A strict reader may reject a document with `http://e.org/100%` in it.
+
 Time and memory grow with the number of distinct terms and their length. A million triples with about a million short terms take about a second to add and write, and 550 MB. With three new IRIs in every triple, they take about 6 seconds and 1.5 GB.
 
+A registry of 3,000 prefixes takes about 4 ms to add, and one of 50,000 up to a second. With 3,000, a large graph takes from the same time to under twice as long to write. An IRI takes another search for each place in its last segment where namespaces branch off from it, so a style contrived to branch 100 times along every IRI took about 8 times as long.
+
 ## What's proved
-These hold for every graph and depth limit, whenever the call returns.
+These hold for every graph, style and depth limit, whenever the call returns.
 
 **Adding**
 - A successful `add` gives the graph that triple and no other, and loses none. A refused one changes nothing.
 - `add` refuses just the triples that are listed above.
 
+**Setting up a style**
+- `add_prefix` and `set_base` refuse just what's listed above, and a refusal changes nothing. Which problem they report is only tested.
+- A successful call gives the style that prefix or base, and changes nothing else.
+
 **The document** (the claim on `to_turtle`)
-- The text is its prefix declarations, then the spellings of a list of tokens, and nothing else. Each term is followed by white space or a comma.
+- The text is its declarations, then the spellings of a list of tokens, and nothing else. Each term is followed by white space or a comma.
 - By Turtle's grammar, those tokens state each of the graph's triples once, and no other. No subject has two statements, and a node that's written without a label is anonymous and is written in only one place.
-- Each IRI, prefixed name, label, language tag and bare number or Boolean is one that the grammar allows, and stands for its term. A quoted string reads back as its text and ends where it should, whatever it holds.
+- Each IRI, prefixed name, label, language tag and bare number or Boolean is one that the grammar allows, and stands for its term. A relative IRI is written only under a declared, absolute base, against which RFC 3986 resolves it to its term, so it doesn't matter where the document is fetched from. A quoted string reads back as its text and ends where it should, whatever it holds.
 - A node is spelled the same way wherever it stands. Two labels never get one spelling, and two namespaces never get one prefix.
-- Two graphs with the same triples give the same text, in whatever order those were added.
+- No name is declared twice, and a name that you gave never stands for another namespace. With invented prefixes off, only your names are declared. Any base is yours.
+- The same triples and the same prefixes give the same text, in whatever order either were added.
 
 **Nesting and lists**
 - A node is nested only if it's anonymous and exactly one triple refers to it, and no node is ever inside itself.
@@ -68,15 +127,18 @@ These hold for every graph and depth limit, whenever the call returns.
 - No nested node is inside more than `depth_limit` brackets or lists, counting its own.
 
 **Prefixes**
-- Given how often each namespace is used, every prefix saves more bytes in its names than its declaration and a blank line take. A namespace goes without one only if its name, with any number that its rivals call for, wouldn't. Counting the uses, and that the text uses each prefix wherever it can, are only tested.
+- Given how often each namespace is used, every invented prefix saves more bytes in its names than its declaration and a blank line take. A namespace goes without one only if its name, with any number that its rivals and your names call for, wouldn't. Counting the uses, and that the text uses each prefix wherever it can, are only tested.
+- The search among your prefixes finds the longest namespace that fits an IRI, if any does. What follows the base is offered just when it resolves to the IRI. That the text then has the first form that fits is only tested.
 
-"Turtle's grammar" here is our own copy of the part that the writer uses: reading.stet for statements, grammar.stet and string_proofs.stet for terminals, and `spells` in document.stet for what a term's text means.
+"Turtle's grammar" here is our own copy of the part that the writer uses: reading.stet for statements, grammar.stet and string_proofs.stet for terminals, resolving.stet for relative IRIs, and `spells` in document.stet for what a term's text means.
 
 ## What's only tested
-The tests write generated graphs of up to some hundreds of triples, which mix chains, cycles, lists and damaged lists with awkward terms and rival namespaces. They read each document back with a separate reader that follows the W3C grammar. No other project's parser has read the output yet.
+The tests write generated graphs of up to some hundreds of triples, which mix chains, cycles, lists and damaged lists with awkward terms and rival namespaces, in generated styles. They read each document back with a separate reader that follows the W3C grammar. No other project's parser has read the output yet.
 
 - A reader cuts the text into the same tokens that the writer joined. The proofs cover each token's spelling and what the tokens state, but, apart from strings, not where a reader finds their ends.
 - A node is nested wherever the rules and the depth limit allow, so a clean chain's cells are nested and it does fold. A cycle keeps only the label that it needs, on a node where that takes the fewest cells out of lists.
-- In the finished text, every prefix pays for itself by the rule above and is used wherever it can be, and none that would pay is missing.
+- In the finished text, every invented prefix pays for itself by the rule above and is used wherever it can be, and none that would pay is missing.
+- Each IRI takes the first form that fits, by a slow model of the rules. Only what's used is declared, with the prefixes sorted by name, and a style changes no order, nesting or list.
+- 3,000 prefixes make four large graphs less than three times slower to write (test/registry.stet).
 - Fixed examples check what prefixes are called, the sort order, indentation and wrapping.
 - `to_turtle` finishes without a panic, even for a million triples in one long chain, cycle or list (test/large.stet). Indexes are checked at run time.

@@ -1,5 +1,4 @@
-// Proves that the order in which triples and prefixes were added makes no difference to the
-// document.
+// Proves that the order of the triples and of the prefixes makes no difference to the document.
 
 part of turtle
 

@@ -92,7 +92,8 @@ pub fn Graph.add(edit self, subject: Term, predicate: Str, object: Term) fails P
   @triples.add((subject_number, predicate_number, object_number))
 }
 
-// Returns the graph as a Turtle document. The order in which triples were added doesn't affect it.
+// Returns the graph as a Turtle document, with the style's prefixes and base. The order in which
+// triples and prefixes were added doesn't affect it.
 //
 // A node that would be inside more than `depth_limit` brackets or lists gets a label and a
 // statement of its own. Otherwise a long chain would be indented without end, and would overflow a
