@@ -1,7 +1,7 @@
 # Notes
 
 ## Open questions
-- **Should a namespace that ends in `/.` or `/..` be used?** A namespace may end anywhere, so we write `http://e.org/.well-known` as `p:well-known` if `p` is `http://e.org/.`. That's right by Turtle, but a reader that removes dot segments from the namespace gets a different IRI, though the IRI itself has no such segment.
+None.
 
 ## Rules that must always hold
 1. In any style, a reader gets back exactly the distinct triples that I added, wherever it fetched the document from: none lost, none invented, none twice.
@@ -12,6 +12,8 @@
 6. The order in which I add triples makes no difference to the document.
 7. A name that I gave never stands for any other namespace, and no name is declared twice.
 8. The order in which I give my prefixes makes no difference to the document.
+9. Unless I turn long strings on, every string stays on one line.
+10. Turning long strings on changes no declaration, order, nesting or list, and no literal that has no line feed.
 
 ## Other rules
 - Subjects, predicates and objects are sorted by their bytes. `rdf:type` comes first and is written `a`, IRIs come before anonymous nodes, and literals come last: plain strings, then tagged ones by tag, then the others by datatype.
@@ -20,6 +22,7 @@
 - Line breaks don't count in what a prefix saves. Savings are in bytes and lines are measured in characters, so a name such as `mydc100:` for `<dc:🐢:>` can wrap a line, and cost a few bytes more than it saves.
 - Well-known vocabularies get their customary prefixes. Any other is named after the last word of its path, or else the first of its host, cut to ten letters, or else `ns`. A word is two or more ASCII letters, other than `http`, `https`, `www`, `ns` and `id`, and a user name counts as part of the host. A name that's a keyword or a customary prefix gets `my` before it. If several want one name, the busiest gets it, and the others get numbers. A name that the caller gave is passed over, even if it's unused or customary, so FOAF is `foaf2` if `foaf` was given to something else.
 - A prefix with several faults is refused for the first of these: its name, its namespace, a name that's taken, a namespace that's taken.
+- A namespace that ends in `/.` or `/..` is used like any other.
 - A second base replaces the first.
 - Only a literal `.` or `..` in a path is a dot segment, as when RFC 3986 resolves a reference. `%2e` isn't, and neither are dots in a host, a query or a fragment.
 - Declarations are sorted by the bytes of their names, so `Z` comes before `a`.
@@ -34,5 +37,7 @@
 - IRIs are compared exactly as they were given, and never tidied. One with a `.` or `..` segment is accepted, and keeps it.
 - Tags keep their case, so `"x"@en-GB` and `"x"@en-gb` are distinct.
 - IRIs and tags only have to fit Turtle's grammar, so `http://e.org/100%`, `http://e.org/a#b#c` and the tag `abcdefghijkl` are accepted.
-- A string stays on one line, with its ASCII control characters escaped. Runs of objects and list items wrap at 100 characters.
+- A string's backslashes and ASCII control characters are escaped, except for the line feeds of a long string.
+- In a long string, a quotation mark keeps its backslash only if it would be the third bare one in a row, or is the text's last character. So four in the middle of a text are written `""\""`.
+- Runs of objects and list items wrap at 100 characters. A long string fits on a line if its first line does, as it's written, with the opening quotes and any `[` and predicate before them. What follows it is measured on its last line.
 - An empty graph is an empty document. Any other ends with a newline.
