@@ -1,5 +1,5 @@
 // A strict Turtle reader for the tests, written from the W3C grammar. It calls none of the writer's
-// code. It leaves out long and single-quoted strings, comments and escapes in names.
+// code. It leaves out single-quoted strings, comments and escapes in names.
 
 import scan { Scanner }
 import turtle { Term }
@@ -104,7 +104,7 @@ fn Document.object(edit self, edit input: Scanner, depth: Int) -> Term {
   }
 
   if input.eat("\"") {
-    text = string_body(edit input)
+    text = if input.eat(`""`) { long_string_body(edit input) } else { string_body(edit input) }
     if input.eat("@") { return :tagged(text, language(edit input)) }
     return if input.eat("^^") { :typed(text, @iri(edit input)) } else { :string(text) }
   }
@@ -230,6 +230,18 @@ fn string_body(edit input: Scanner) -> Text {
   }
 }
 
+// STRING_LITERAL_LONG_QUOTE after its opening: (('"' | '""')? ([^"\] | ECHAR | UCHAR))* '"""'
+fn long_string_body(edit input: Scanner) -> Text {
+  var text = ""
+  while not input.eat(`"""`) {
+    text.add(input.eat_chars_while(c => c == '"'))
+    next = if input.eat("\\") { escaped_char(edit input) } else { input.next() }
+    text.push_char(next else fail input.error("expected a character or an escape"))
+  }
+
+  text
+}
+
 fn escaped_char(edit input: Scanner) -> Char? {
   match try input.next() {
     't' => '\t'
@@ -305,4 +317,13 @@ test "the reader resolves an IRI only against a base that the document declares"
   expect read("@base <e://h/a/b> . <> <c> <../d#e> .").triples
     == [Triple { subject: :iri("e://h/a/b"), predicate: "e://h/a/c", object: :iri("e://h/d#e") }]
   expect read(each("<e:s> <e:p> <o> .", "@base <a/> .", "@prefix e: <a/> .")) fails
+}
+
+test "the reader ends a long string at the first three bare quotation marks" {
+  document = read(`<e:s> <e:p> """"a""⏎""\"\""""@en, """""", "" .`.replace("⏎", "\n"))
+  expect document.triples.map(triple => triple.object)
+    == [:tagged("\"a\"\"\n\"\"\"\"", "en"), :string(""), :string("")]
+
+  object = each(`"""a""""`, `"""a"""b"""`, `"""a\"""`, `"""a""`, `"""\x"""`)
+  expect read("<e:s> <e:p> {object} .") fails
 }
