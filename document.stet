@@ -18,7 +18,7 @@ pub fn write(nodes: [Node], tokens: [Token], style: Style) -> Text {
   claim is_text_of(result, nodes, tokens, style)
 
   chosen = prefixes.choose(count_uses(nodes, tokens, style), style)
-  spellings = nodes.map(node => spelling(node.term, chosen))
+  spellings = nodes.map(node => spelling(node.term, chosen, style))
   var text = chosen.header(), column = 0
   spec header = text.bytes
   spec var pieces: List<List<u8>> = []
@@ -111,17 +111,22 @@ fn spelled_iri(term: Term) -> Str? {
   }
 }
 
-fn spelling(term: Term, chosen: Prefixes) -> Text {
+fn spelling(term: Term, chosen: Prefixes, style: Style) -> Text {
   claim if can_be_written(term) { spells(result, term, chosen) }
 
   match term {
     :iri(iri) => chosen.spelling(iri)
     :blank(label) => "_:{safe_label(label)}"
-    :string(text) => literals.quoted(text)
-    :tagged(text, language) => "{literals.quoted(text)}@{language}"
+    :string(text) => quoted(text, style)
+    :tagged(text, language) => "{quoted(text, style)}@{language}"
     :typed(text, datatype) if literals.can_be_bare(text, datatype) => text
-    :typed(text, datatype) => "{literals.quoted(text)}^^{chosen.spelling(datatype)}"
+    :typed(text, datatype) => "{quoted(text, style)}^^{chosen.spelling(datatype)}"
   }
+}
+
+fn quoted(text: Str, style: Style) -> Text {
+  is_long = style.writes_long_strings and text.has('\n')
+  if is_long { literals.long_quoted(text) } else { literals.quoted(text) }
 }
 
 // Keeps a simple label as it is. Any other is written in hex after "x.0", and since a simple label

@@ -63,19 +63,38 @@ fn quoted_bytes(text: [u8]) -> List<u8> {
   claim result == in_quotes(text)
 
   var out: List<u8> = ['"']
-  for byte in text {
-    if escape_letter(byte) is some(letter) {
-      out.extend(['\\', letter])
-    } else if byte < 0x20 or byte == 0x7f {
-      // Turtle allows the other control characters as they are, but a person couldn't see them.
-      out.extend(['\\', 'u', '0', '0', hex_digit(byte / 16), hex_digit(byte % 16)])
-    } else {
-      out.push(byte)
-    }
-  }
-
+  for byte in text { add_escaped(edit out, byte) }
   out.push('"')
   out
+}
+
+// Returns the text in triple quotes, with its line feeds and most quotation marks as they are.
+pub fn long_quoted(text: Str) -> Text {
+  long_quoted_bytes(text).into_text() else panic("escapes only put ASCII in place of ASCII")
+}
+
+fn long_quoted_bytes(text: [u8]) -> List<u8> {
+  var out: List<u8> = ['"', '"', '"'], bare_quotes = 0
+  for at, byte in text {
+    // A third quotation mark in a row would end the string, and a last one would end it early.
+    is_bare_quote = byte == '"' and bare_quotes < 2 and at < text.size - 1
+    if is_bare_quote or byte == '\n' { out.push(byte) } else { add_escaped(edit out, byte) }
+    bare_quotes = if is_bare_quote { bare_quotes + 1 } else { 0 }
+  }
+
+  out.extend(['"', '"', '"'])
+  out
+}
+
+fn add_escaped(edit out: List<u8>, byte: u8) {
+  if escape_letter(byte) is some(letter) {
+    out.extend(['\\', letter])
+  } else if byte < 0x20 or byte == 0x7f {
+    // Turtle allows the other control characters as they are, but a person couldn't see them.
+    out.extend(['\\', 'u', '0', '0', hex_digit(byte / 16), hex_digit(byte % 16)])
+  } else {
+    out.push(byte)
+  }
 }
 
 table escape_letter(byte: u8) -> u8? {

@@ -37,6 +37,7 @@ pub type Style {
   names: List<Text>,
   internal readonly base: Text?,
   internal readonly invents_prefixes: Bool,
+  internal readonly writes_long_strings: Bool,
 }
   claim @by_namespace.strictly_sorted(sorts_before), @names.strictly_sorted((a, b) => a < b)
   claim every prefix in @by_namespace {
@@ -49,11 +50,13 @@ pub type Style {
   claim @by_namespace.all_distinct(prefix => prefix.name)
   claim if @base is some(base) { bases.can_be_base(base) }
 
-pub fn Style.new(invents_prefixes: Bool = true) -> Style {
+// With `writes_long_strings`, a literal that has a line feed is written on several lines.
+pub fn Style.new(invents_prefixes: Bool = true, writes_long_strings: Bool = false) -> Style {
   claim every prefix: Prefix { not result.gives(prefix) }
   claim result.base is none, result.invents_prefixes == invents_prefixes
+  claim result.writes_long_strings == writes_long_strings
 
-  Style { by_namespace: [], names: [], base: none, invents_prefixes }
+  Style { by_namespace: [], names: [], base: none, invents_prefixes, writes_long_strings }
 }
 
 // Gives a namespace a name, unless it has that name already. A refusal changes nothing.
@@ -76,6 +79,7 @@ pub fn Style.add_prefix(edit self, name: Str, namespace: Str) fails StyleProblem
   }
 
   claim @base == old @base, @invents_prefixes == old @invents_prefixes
+  claim @writes_long_strings == old @writes_long_strings
 
   if not names.is_prefix_name(name) or names.is_keyword(name) { fail :bad_name(name) }
   if terms.iri_problem(namespace) is not none { fail :bad_namespace(namespace) }
@@ -96,6 +100,7 @@ pub fn Style.set_base(edit self, base: Str) fails StyleProblem {
   claim succeeds == bases.can_be_base(base)
   claim if succeeds { @base == base } else { identical(self, old self) }
   claim @by_namespace == old @by_namespace, @invents_prefixes == old @invents_prefixes
+  claim @writes_long_strings == old @writes_long_strings
 
   if not bases.is_base(base) { fail :bad_base(base) }
   @base = base
@@ -172,5 +177,6 @@ spec fn is_good_name(name: [u8]) -> Bool {
 internal spec fn Style.has_same_settings(self, other: Style) -> Bool {
   @base == other.base
     and @invents_prefixes == other.invents_prefixes
+    and @writes_long_strings == other.writes_long_strings
     and every prefix: Prefix { @gives(prefix) == other.gives(prefix) }
 }
