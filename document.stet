@@ -46,7 +46,7 @@ pub fn write(nodes: [Node], tokens: [Token], style: Style) -> Text {
       }
       :term(position) => {
         text.add(spellings[position])
-        column += spellings[position].char_count()
+        column = column_after(spellings[position], column)
       }
       :mark(mark) => {
         text.add(mark.text)
@@ -68,12 +68,22 @@ pub fn write(nodes: [Node], tokens: [Token], style: Style) -> Text {
   text
 }
 
-// Returns the number of characters up to the next place where a line can end.
+fn column_after(spelled: Str, column: Int) -> Int {
+  last_line = spelled.cut_last('\n').1 else return column + spelled.char_count()
+  last_line.char_count()
+}
+
+// Returns the number of characters up to the next place where a line can end, or a long string
+// ends one.
 fn unbroken_width(tokens: [Token], spellings: [Text]) -> Int {
   var width = 0
   for token in tokens {
     match token {
-      :term(position) => width += spellings[position].char_count()
+      :term(position) => {
+        (first_line, rest) = spellings[position].cut('\n')
+        width += first_line.char_count()
+        if rest is not none { break }
+      }
       :mark(mark) => width += mark.text.size
       :open_bracket(_) => width += 1
       :cell(_) => {}

@@ -1,5 +1,6 @@
 // Documents in a style that writes long strings.
 
+import random { Rng }
 import turtle { Graph, Style, Term }
 import ./reader { rdf, xsd }
 
@@ -67,4 +68,77 @@ test "brackets and lists stay flat around a long string" {
   graph.add(:blank("node"), "{e}r", :string("a\nb"))
   add_list(edit graph, "{e}q", [:string("c\nd"), :string("e")])
   expect lines_of(graph) == [`:a :p [ :r """a`, `b""" ] ;`, `  :q ( """c`, `d""" "e" ) .`]
+}
+
+test "what follows a long string is measured on its last line" {
+  (fits, spills) = ("b".repeat(90), "b".repeat(91))
+  expect lines_of(with_objects([:string("a\n{fits}"), :string("c")]))
+    == [`:a :p """a`, fits + `""", "c" .`]
+  expect lines_of(with_objects([:string("a\n{spills}"), :string("c")]))
+    == [`:a :p """a`, spills + `""",`, `    "c" .`]
+}
+
+test "whether a long string fits goes by its first line" {
+  (fits, spills, last) = ("b".repeat(86), "b".repeat(87), "c".repeat(120))
+  expect lines_of(with_objects([:string("a"), :string("{fits}\n{last}")]))
+    == [`:a :p "a", """` + fits, last + `""" .`]
+  expect lines_of(with_objects([:string("a"), :string("{spills}\n{last}")]))
+    == [`:a :p "a",`, `    """` + spills, last + `""" .`]
+}
+
+// Returns a text of one to three lines that begins with the number, and how it should be quoted.
+fn numbered_text(number: Int, edit rng: Rng) -> (Text, Text) {
+  lines =
+    List.filled_by(rng.between(1, 3), _ => ["b", "🐢", "\t"][rng.below(3)].repeat(rng.below(60)))
+  text = number.zero_pad(2) + lines.join("\n")
+  quotes = if lines.size > 1 { `"""` } else { `"` }
+  (text, quotes + text.replace("\t", `\t`) + quotes)
+}
+
+// A slow model of wrapping. It tries each piece on the current line, and measures that line.
+fn wrapped(start: Str, pieces: [Text]) -> List<Text> {
+  var text: Text = start
+  for piece in pieces {
+    width = "{text} {piece}".lines()[text.count("\n")].char_count()
+    text.add(if width <= 100 { " {piece}" } else { "\n    {piece}" })
+  }
+
+  text.lines().map(line => "{line}")
+}
+
+test "a list of plain, tagged and typed texts wraps as the model does" (seed: u64) {
+  var rng = random.new(seed), items = List<Term>(), pieces = List<Text>(), graph = Graph.new()
+  for number in 0..40 {
+    (text, quoted) = numbered_text(number, edit rng)
+    forms: List<(Term, Str)> = [
+      (:string(text), ""),
+      (:tagged(text, "en-GB"), "@en-GB"),
+      (:typed(text, "{e}t"), "^^:t"),
+    ]
+    (item, suffix) = forms[rng.below(forms.size)]
+    items.push(item)
+    pieces.push(quoted + suffix + if number == 39 { " ) ." } else { "" })
+  }
+
+  add_list(edit graph, "{e}p", items)
+  expect lines_of(graph) == wrapped(":a :p (", pieces)
+}
+
+test "a run of texts, some of them in brackets, wraps as the model does" (seed: u64) {
+  var rng = random.new(seed), pieces = List<Text>(), graph = Graph.new()
+  for number in 0..40 {
+    (text, quoted) = numbered_text(number, edit rng)
+    if number < 20 {
+      node: Term = :blank(number.zero_pad(2))
+      graph.add(a, "{e}p", node)
+      graph.add(node, "{e}r", :string(text))
+      pieces.push("[ :r {quoted} ],")
+    } else {
+      graph.add(a, "{e}p", :string(text))
+      pieces.push(quoted + if number == 39 { " ." } else { "," })
+    }
+  }
+
+  // The first object stays beside its predicate, however wide it is.
+  expect lines_of(graph) == wrapped(":a :p {pieces[0]}", pieces[1..])
 }
