@@ -70,6 +70,30 @@ test "brackets and lists stay flat around a long string" {
   expect lines_of(graph) == [`:a :p [ :r """a`, `b""" ] ;`, `  :q ( """c`, `d""" "e" ) .`]
 }
 
+// Returns each way to write the text with some of its quotation marks escaped.
+fn ways_to_write(text: Str) -> List<Text> {
+  var ways: List<Text> = [""]
+  for c in text.replace(`\`, `\\`).chars {
+    escaped = if c == '"' { ways.map(way => way + `\"`) } else { List<Text>() }
+    ways = ways.map(way => "{way}{c}") + escaped
+  }
+
+  ways
+}
+
+fn reads_as(spelled: Str, text: Str) -> Bool {
+  document = reader.read("<e:s> <e:p> {spelled} .") catch _ { return false }
+  document.triples.map(triple => triple.object) == [:string(text)]
+}
+
+test "no way to write a text's quotation marks reads back with fewer backslashes" {
+  text = `"`.repeat(each(0..=4)) + each("\n", "\n\\") + `"`.repeat(each(0..=7)) + each("", "a")
+  graph = with_objects([:string(text)])
+  spelled = lines_of(graph).join("\n").trim_prefix(":a :p ").trim_suffix(" .")
+  legal = ways_to_write(text).map(way => `"""` + way + `"""`).filter(way => reads_as(way, text))
+  expect legal.has(spelled) and legal.all(way => way.size >= spelled.size)
+}
+
 test "what follows a long string is measured on its last line" {
   (fits, spills) = ("b".repeat(90), "b".repeat(91))
   expect lines_of(with_objects([:string("a\n{fits}"), :string("c")]))

@@ -5,7 +5,8 @@ import random { Rng }
 import turtle { Depth, Term }
 import ./checks { expect_round_trip, graph_of }
 import ./generated_styles { style_for }
-import ./reader { Triple, rdf, xsd }
+import ./reader { Document, Triple, rdf, xsd }
+import ./style_rules { Model }
 
 // Labels and strings are joined from these.
 const fragments: List<Text> = [
@@ -148,6 +149,28 @@ test "such a graph reads back the same in any style, with the same order and lay
   plain = reader.read(graph_of(triples).to_turtle())
   styled = reader.read(graph_of(triples).to_turtle(style: model.style()))
   expect styled.triples == plain.triples and styled.cells == plain.cells
+}
+
+test "long strings change no declaration, order, nesting or list" (seed: u64) {
+  triples =
+    generated(seed).map(triple => Triple { ..triple, object: with_more_lines(triple.object) })
+  off = style_for(triples, seed)
+  on = Model { ..off, writes_long_strings: true }
+  expect_round_trip(triples, model: on)
+
+  short = reader.read(graph_of(triples).to_turtle(style: off.style()))
+  long = reader.read(graph_of(triples).to_turtle(style: on.style()))
+  expect Document { ..long, strings: short.strings } == short
+}
+
+// Few of the generated texts have a line feed, so this gives one to about half of them.
+fn with_more_lines(term: Term) -> Term {
+  match term {
+    :string(text) if text.size % 2 == 0 => :string("{text}\n{text}")
+    :tagged(text, tag) if text.size % 2 == 0 => :tagged("{text}\n{text}", tag)
+    :typed(text, datatype) if text.size % 2 == 0 => :typed("{text}\n{text}", datatype)
+    else => term
+  }
 }
 
 test "the generated graphs have what they're meant to mix" {

@@ -22,6 +22,8 @@ pub data Document {
   full_iris: List<Text> = [],
   // Each IRI that a statement spells out in any form, and its text.
   spellings: List<(Text, Text)> = [],
+  // Each quoted literal's text, and how it's written, with its quotes.
+  strings: List<(Text, Text)> = [],
   // The nodes in brackets and the cells of lists get the labels "#1", "#2" and so on.
   unlabeled_count: Int = 0,
   // How many brackets and lists each of those nodes is inside, counting its own.
@@ -103,8 +105,10 @@ fn Document.object(edit self, edit input: Scanner, depth: Int) -> Term {
     return :blank(label)
   }
 
+  start = input.offset()
   if input.eat("\"") {
     text = if input.eat(`""`) { long_string_body(edit input) } else { string_body(edit input) }
+    @strings.push((text, input.text_since(start)))
     if input.eat("@") { return :tagged(text, language(edit input)) }
     return if input.eat("^^") { :typed(text, @iri(edit input)) } else { :string(text) }
   }

@@ -148,6 +148,21 @@ test "every ASCII character reads back the same, in a string and in a label" {
   ])
 }
 
+fn expect_long_round_trip(text: Str) {
+  objects: List<Term> = [:string(text), :tagged(text, "en-GB"), :typed(text, "{xsd}integer")]
+  triples = objects.map(object => fact(:web, :other, object))
+  expect_round_trip(triples, model: Model { writes_long_strings: true })
+}
+
+test "any lines read back the same from a long string" (lines: List<Text>) {
+  expect_long_round_trip(lines.join("\n"))
+}
+
+test "every ASCII character reads back the same, at either end of a long string" {
+  c = Char(u8(each(0..128)))
+  expect_long_round_trip("{c}\n{c}")
+}
+
 test "different labels stay different nodes" (labels: [Text; 3]) {
   expect_round_trip(labels.flat_map(label => [
     fact(:web, :other, :blank(label)),

@@ -9,14 +9,21 @@ pub data Model {
   prefixes: List<(Text, Text)> = [],
   base: Text? = none,
   invents_prefixes: Bool = true,
+  writes_long_strings: Bool = false,
 }
 
-pub type Fault = wrong_form | name_misused | unwanted_prefix | unused_declaration | wrong_header
+pub type Fault =
+  | wrong_form
+  | name_misused
+  | unwanted_prefix
+  | unused_declaration
+  | wrong_header
+  | wrong_string
 
 const segment_ends = ascii_set("/?#")
 
 pub fn Model.style(self) -> Style {
-  var style = Style.new(@invents_prefixes)
+  var style = Style.new(@invents_prefixes, @writes_long_strings)
   for (name, namespace) in @prefixes { style.add_prefix(name, namespace) }
   if @base is some(base) { style.set_base(base) }
   style
@@ -25,6 +32,10 @@ pub fn Model.style(self) -> Style {
 pub fn Model.has_name(self, name: Str) -> Bool { @prefixes.any(((given, _)) => given == name) }
 
 pub fn fault(text: Str, document: Document, model: Model) -> Fault? {
+  for (value, spelled) in document.strings {
+    if spelled != model.string(value) { return :wrong_string }
+  }
+
   var used_names = Set<Text>(), uses_base = false
   for (iri, spelled) in Set.of(document.spellings) {
     name = if spelled.starts_with("<") { none } else { spelled.cut(':').0 }
@@ -69,6 +80,23 @@ fn Model.form(self, iri: Str) -> Text? {
   if fits { "<{rest}>" } else { none }
 }
 
+fn Model.string(self, value: Str) -> Text {
+  var body = value.replace(`\`, `\\`).replace("\t", `\t`).replace("\r", `\r`)
+  for byte in value.bytes {
+    is_control = byte is 0..=0x1f | 0x7f and byte != '\n'
+    if is_control {
+      body = body.replace("{Char(byte)}", `\u` + Int(byte).hex(4).upper_ascii())
+    }
+  }
+
+  if not @writes_long_strings or not value.contains("\n") {
+    return `"` + body.replace(`"`, `\"`).replace("\n", `\n`) + `"`
+  }
+
+  if body.ends_with(`"`) { body.insert(body.size - 1, `\`) }
+  `"""` + body.replace(`"""`, `""\"`) + `"""`
+}
+
 fn header(document: Document) -> Text {
   var lines = if document.base is some(base) { "@base <{base}> .\n" } else { "" }
   for name in document.namespaces.keys().sorted() {
@@ -92,4 +120,5 @@ test fault_in {
   "@base <e://h/> .\n\n", "1"       => :unused_declaration
   "@prefix n: <e://h/n> .\n\n", "1" => :unused_declaration
   "@prefix x: <x:> .\n\n", "x:1"    => :unwanted_prefix
+  "", `"""a"""`                     => :wrong_string
 }
