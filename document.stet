@@ -3,7 +3,7 @@
 import codec
 import ./grammar
 import ./grouping { Node }
-import ./literals { in_quotes }
+import ./literals { in_long_quotes, in_quotes }
 import ./outline { Token }
 import ./prefixes { Prefixes, Uses }
 import ./styles { Style }
@@ -23,7 +23,7 @@ pub fn write(nodes: [Node], tokens: [Token], style: Style) -> Text {
   spec header = text.bytes
   spec var pieces: List<List<u8>> = []
   prove spellings.size == nodes.size,
-    every position, node in nodes { spells(spellings[position], node.term, chosen) }
+    every position, node in nodes { spells(spellings[position], node.term, chosen, style) }
   for index, token in tokens {
     invariant pieces.size == index, text.bytes == header + pieces.flat_map(piece => piece)
     invariant every i, piece in pieces { is_piece_for(piece, tokens[i], spellings) }
@@ -122,7 +122,7 @@ fn spelled_iri(term: Term) -> Str? {
 }
 
 fn spelling(term: Term, chosen: Prefixes, style: Style) -> Text {
-  claim if can_be_written(term) { spells(result, term, chosen) }
+  claim if can_be_written(term) { spells(result, term, chosen, style) }
 
   match term {
     :iri(iri) => chosen.spelling(iri)
@@ -135,6 +135,8 @@ fn spelling(term: Term, chosen: Prefixes, style: Style) -> Text {
 }
 
 fn quoted(text: Str, style: Style) -> Text {
+  claim result.bytes == as_string(text, style)
+
   is_long = style.writes_long_strings and text.has('\n')
   if is_long { literals.long_quoted(text) } else { literals.quoted(text) }
 }
@@ -172,7 +174,7 @@ spec fn is_made_of(text: [u8], parts: Parts, nodes: [Node], tokens: [Token], sty
     and (every namespace, _ in parts.chosen.names { is_writable_iri(namespace) })
     and parts.spellings.size == nodes.size
     and (every position, node in nodes {
-      spells(parts.spellings[position], node.term, parts.chosen)
+      spells(parts.spellings[position], node.term, parts.chosen, style)
     })
     and parts.pieces.size == tokens.size
     and every index, piece in parts.pieces { is_piece_for(piece, tokens[index], parts.spellings) }
@@ -199,20 +201,29 @@ spec fn is_white_space(text: [u8]) -> Bool {
 }
 
 // Whether Turtle's grammar takes the text for this term.
-spec fn spells(text: [u8], term: Term, chosen: Prefixes) -> Bool {
+spec fn spells(text: [u8], term: Term, chosen: Prefixes, style: Style) -> Bool {
   match term {
     :iri(iri) => chosen.spells(text, iri)
     :blank(label) => text is ['_', ':', ..]
       and grammar.is_label(text[2..])
       and label_behind(text[2..]) == label.bytes
-    :string(value) => text == in_quotes(value)
+    :string(value) => text == as_string(value, style)
     :tagged(value, tag) =>
-      text == in_quotes(value) + "@" + tag.bytes and grammar.is_language_tag(tag)
+      text == as_string(value, style) + "@" + tag.bytes and grammar.is_language_tag(tag)
     :typed(value, datatype) => {
-      start = in_quotes(value) + "^^"
+      start = as_string(value, style) + "^^"
       (text == value.bytes and grammar.is_bare_literal(value, datatype))
         or (start.is_prefix_of(text) and chosen.spells(text[start.size..], datatype))
     }
+  }
+}
+
+// A string is long just when the style asks for that and its text has a line feed.
+spec fn as_string(value: [u8], style: Style) -> [u8] {
+  if style.writes_long_strings and value.has('\n') {
+    in_long_quotes(value)
+  } else {
+    in_quotes(value)
   }
 }
 
@@ -223,4 +234,19 @@ pub spec fn label_behind(spelled: [u8]) -> List<u8>? {
 
 pub proof fn labels_stay_apart(one: Str, other: Str) {
   claim (safe_label(one) == safe_label(other)) == (one == other)
+}
+
+// The nodes and the tokens are made without the style, so they're the same for both.
+pub proof fn long_strings_change_no_declaration(
+  nodes: [Node],
+  tokens: [Token],
+  one: Style,
+  other: Style,
+) {
+  require every node in nodes { can_be_written(node.term) }
+  require one.differs_only_in_strings(other)
+  claim if prefixes.choose(count_uses(nodes, tokens, one), one) returns chosen
+      and prefixes.choose(count_uses(nodes, tokens, other), other) returns same {
+    identical(chosen, same)
+  }
 }

@@ -70,12 +70,18 @@ fn quoted_bytes(text: [u8]) -> List<u8> {
 
 // Returns the text in triple quotes, with its line feeds and most quotation marks as they are.
 pub fn long_quoted(text: Str) -> Text {
+  claim result.bytes == in_long_quotes(text)
+
   long_quoted_bytes(text).into_text() else panic("escapes only put ASCII in place of ASCII")
 }
 
 fn long_quoted_bytes(text: [u8]) -> List<u8> {
+  claim result == in_long_quotes(text)
+
   var out: List<u8> = ['"', '"', '"'], bare_quotes = 0
   for at, byte in text {
+    invariant out + long_body(text[at..], bare_quotes) == `"""` + long_body(text, 0)
+
     // A third quotation mark in a row would end the string, and a last one would end it early.
     is_bare_quote = byte == '"' and bare_quotes < 2 and at < text.size - 1
     if is_bare_quote or byte == '\n' { out.push(byte) } else { add_escaped(edit out, byte) }
@@ -114,6 +120,21 @@ fn hex_digit(value: u8) -> u8 {
 
 // `string_reads_back` proves that Turtle reads this as the text.
 pub spec fn in_quotes(text: [u8]) -> [u8] { ['"'] + text.flat_map(escaped) + ['"'] }
+
+// `long_string_reads_back` proves that Turtle reads this as the text.
+pub spec fn in_long_quotes(text: [u8]) -> [u8] { `"""` + long_body(text, 0) + `"""` }
+
+// How the rest of a text is written, after this many bare quotation marks in a row.
+spec fn long_body(text: [u8], bare_quotes: Int) -> [u8] {
+  decreases text.size
+
+  match text {
+    [] => []
+    ['"', _, ..] if bare_quotes < 2 => ['"'] + long_body(text[1..], bare_quotes + 1)
+    ['\n', ..] => ['\n'] + long_body(text[1..], 0)
+    [byte, ..] => escaped(byte) + long_body(text[1..], 0)
+  }
+}
 
 pub spec fn escaped(byte: u8) -> [u8] {
   match byte {

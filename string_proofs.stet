@@ -65,3 +65,51 @@ pub proof fn string_reads_back(text: Str, after: [u8]) {
 
   body_reads_back(text.bytes, after)
 }
+
+// Reads STRING_LITERAL_LONG_QUOTE from just after its opening quotes. It may hold line breaks and
+// quotation marks as they are, and ends at the first three of those marks in a row.
+spec fn read_long_string(input: [u8]) -> Reading? {
+  decreases input.size
+
+  if input is ['"', '"', '"', ..] { return Reading { text: [], after: input[3..] } }
+  (byte, size) = if input is ['"' | '\n' | '\r', ..] { (input[0], 1) } else { try read_byte(input) }
+  rest = try read_long_string(input[size..])
+  Reading { text: [byte] + rest.text, after: rest.after }
+}
+
+proof fn long_body_reads_back(text: [u8], bare_quotes: Int, after: [u8]) {
+  decreases text.size
+  require bare_quotes >= 0
+  claim read_long_string(long_body(text, bare_quotes) + `"""` + after) is some(reading)
+    and reading.text == text
+    and reading.after == after
+
+  if text.size > 0 {
+    is_bare_quote = text is ['"', _, ..] and bare_quotes < 2
+    next = if is_bare_quote { bare_quotes + 1 } else { 0 }
+    start = if is_bare_quote or text[0] == '\n' { [text[0]] } else { escaped(text[0]) }
+    rest = long_body(text[1..], next) + `"""` + after
+    prove long_body(text, bare_quotes) + `"""` + after == start + rest
+    if is_bare_quote { quotes_stop_at_two(text[1..], next, `"""` + after) }
+    byte_reads_back(text[0], rest)
+    long_body_reads_back(text[1..], next, after)
+  }
+}
+
+// A bare quotation mark is never followed by two more, which would end the string.
+proof fn quotes_stop_at_two(text: [u8], bare_quotes: Int, after: [u8]) {
+  require text.size > 0, bare_quotes > 0
+  claim long_body(text, bare_quotes) + after is not ['"', '"', ..]
+}
+
+// No text can end its long string early, and so smuggle in a statement.
+pub proof fn long_string_reads_back(text: Str, after: [u8]) {
+  claim if long_quoted(text) returns written {
+    written.bytes is ['"', '"', '"', ..]
+      and read_long_string(written.bytes[3..] + after) is some(reading)
+      and reading.text == text.bytes
+      and reading.after == after
+  }
+
+  long_body_reads_back(text.bytes, 0, after)
+}

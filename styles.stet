@@ -180,3 +180,7 @@ internal spec fn Style.has_same_settings(self, other: Style) -> Bool {
     and @writes_long_strings == other.writes_long_strings
     and every prefix: Prefix { @gives(prefix) == other.gives(prefix) }
 }
+
+internal spec fn Style.differs_only_in_strings(self, other: Style) -> Bool {
+  identical(self, Style { ..other, writes_long_strings: @writes_long_strings })
+}
