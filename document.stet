@@ -26,6 +26,8 @@ pub fn write(nodes: [Node], tokens: [Token], style: Style) -> Text {
     every position, node in nodes { spells(spellings[position], node.term, chosen, style) }
   for index, token in tokens {
     invariant pieces.size == index, text.bytes == header + pieces.flat_map(piece => piece)
+
+    // Each token so far has been written as it should be.
     invariant every i, piece in pieces { is_piece_for(piece, tokens[i], spellings) }
 
     spec before = text.bytes
@@ -60,7 +62,6 @@ pub fn write(nodes: [Node], tokens: [Token], style: Style) -> Text {
     }
 
     spec piece = text.bytes[before.size..]
-    prove text.bytes == before + piece, is_piece_for(piece, token, spellings)
     spec pieces = pieces + [piece]
   }
 

@@ -40,6 +40,8 @@ pub fn find(nodes: [Node], parents: [Size?]) -> List<Bool> {
     while not is_in_list[at] and parents[at] is some(parent) and cell_at(nodes, at) is some(cell) {
       decreases is_in_list.count(is_found => not is_found)
       invariant at == start or is_in_list[start]
+
+      // Each cell that has been found starts a clean chain.
       invariant every n in 0..nodes.size {
         if is_in_list[n] { is_chain(nodes, parents, n, lengths[n]) }
       }
