@@ -76,7 +76,7 @@ fn main() {
 
 | Call | What it does |
 |-|-|
-| `Style.new(invents_prefixes = true)` | Makes a style with no prefixes and no base |
+| `Style.new(invents_prefixes = true, writes_long_strings = false)` | Makes a style with no prefixes and no base |
 | `add_prefix(name, namespace)` | Adds a prefix, unless it's there already. The name may be empty, and its case matters. The namespace may end anywhere |
 | `set_base(base)` | Sets the base, in place of any earlier one |
 
@@ -94,7 +94,39 @@ fn main() {
 3. An invented prefix, if those are on and it saves space. It never has a name that you gave.
 4. The IRI in full.
 
+## Text of several lines
+Every string is written on one line, unless you turn on a style's `writes_long_strings`.
+
+```stet
+import linked/turtle { Graph, Style }
+
+const e = "http://e.org/"
+
+fn main() {
+  var style = Style.new(writes_long_strings: true)
+  style.add_prefix("", e)
+
+  var graph = Graph.new()
+  graph.add(:iri(e + "a"), e + "p", :tagged("Hourly readings.\n\nSee \"Methods\" below.", "en"))
+  Console.print(graph.to_turtle(style: style))
+}
+```
+```turtle
+@prefix : <http://e.org/> .
+
+:a :p """Hourly readings.
+
+See "Methods" below."""@en .
+```
+
+A plain, tagged or typed literal is then written between `"""` and `"""` if its text has a line feed. Any other literal is unchanged.
+- Each line feed is a real line break, with no indentation after it.
+- A quotation mark has a backslash only if it would be the third bare one in a row, or ends the text.
+- Backslashes, tabs, carriage returns and other ASCII control characters are still escaped.
+- Runs of objects and list items still wrap at 100 characters. A long string fits if its first line does, and what follows it is measured on its last.
+
 ## Limits
+- A long string's line breaks are part of its text. A tool that converts the file's line endings to CR LF, or trims spaces from the ends of its lines, changes that text.
 - Some readers remove `.` and `..` segments from an IRI, and so take `<http://e.org/a/../b>` for `<http://e.org/b>`. We keep them as they were given. Such a reader may do the same to a namespace, so avoid one like `http://e.org/.` for `http://e.org/.well-known`.
 - We don't check IRIs and language tags against their RFCs (3987 and BCP 47), but only against Turtle's grammar. A strict reader may reject a document with `http://e.org/100%` in it.
 
@@ -116,7 +148,8 @@ These hold for every graph, style and depth limit, whenever the call returns.
 **The document** (the claim on `to_turtle`)
 - The text is its declarations, then the spellings of a list of tokens, and nothing else. Each term is followed by white space or a comma.
 - By Turtle's grammar, those tokens state each of the graph's triples once, and no other. No subject has two statements, and a node that's written without a label is anonymous and is written in only one place.
-- Each IRI, prefixed name, label, language tag and bare number or Boolean is one that the grammar allows, and stands for its term. A relative IRI is written only under a declared, absolute base, against which RFC 3986 resolves it to its term, so it doesn't matter where the document is fetched from. A quoted string reads back as its text and ends where it should, whatever it holds.
+- Each IRI, prefixed name, label, language tag and bare number or Boolean is one that the grammar allows, and stands for its term. A relative IRI is written only under a declared, absolute base, against which RFC 3986 resolves it to its term, so it doesn't matter where the document is fetched from. A quoted string, long or not, reads back as its text and ends where it should, whatever it holds.
+- A string is long just when the switch is on and its text has a line feed. Any other is on one line, and is spelled the same in every style.
 - A node is spelled the same way wherever it stands. Two labels never get one spelling, and two namespaces never get one prefix.
 - No name is declared twice, and a name that you gave never stands for another namespace. With invented prefixes off, only your names are declared. Any base is yours.
 - The same triples and the same prefixes give the same text, in whatever order either were added.
@@ -129,6 +162,7 @@ These hold for every graph, style and depth limit, whenever the call returns.
 **Prefixes**
 - Given how often each namespace is used, every invented prefix saves more bytes in its names than its declaration and a blank line take. A namespace goes without one only if its name, with any number that its rivals and your names call for, wouldn't. Counting the uses, and that the text uses each prefix wherever it can, are only tested.
 - The search among your prefixes finds the longest namespace that fits an IRI, if any does. What follows the base is offered just when it resolves to the IRI. That the text then has the first form that fits is only tested.
+- The same prefixes and base are chosen with long strings on as off. That the two finished texts have the same declarations, order, nesting and lists is only tested.
 
 "Turtle's grammar" here is our own copy of the part that the writer uses: reading.stet for statements, grammar.stet and string_proofs.stet for terminals, resolving.stet for relative IRIs, and `spells` in document.stet for what a term's text means.
 
@@ -139,6 +173,7 @@ The tests write generated graphs of up to some hundreds of triples, which mix ch
 - A node is nested wherever the rules and the depth limit allow, so a clean chain's cells are nested and it does fold. A cycle keeps only the label that it needs, on a node where that takes the fewest cells out of lists.
 - In the finished text, every invented prefix pays for itself by the rule above and is used wherever it can be, and none that would pay is missing.
 - Each IRI takes the first form that fits, by a slow model of the rules. Only what's used is declared, with the prefixes sorted by name, and a style changes no order, nesting or list.
+- A long string has as few backslashes on its quotation marks as a reader allows. Runs and lists of long strings wrap as a slow model does.
 - 3,000 prefixes make four large graphs less than three times slower to write (test/registry.stet).
 - Fixed examples check what prefixes are called, the sort order, indentation and wrapping.
-- `to_turtle` finishes without a panic, even for a million triples in one long chain, cycle or list (test/large.stet). Indexes are checked at run time.
+- `to_turtle` finishes without a panic, even for a million triples in one long chain, cycle or list (test/large.stet), and for a million long strings or a text of 50 MB (test/long_texts.stet). Indexes are checked at run time.
