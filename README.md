@@ -145,26 +145,33 @@ These hold for every graph, style and depth limit, whenever the call returns.
 - `add_prefix` and `set_base` refuse just what's listed above, and a refusal changes nothing. Which problem they report is only tested.
 - A successful call gives the style that prefix or base, and changes nothing else.
 
-**The document** (the claim on `to_turtle`)
-- The text is its declarations, then the spellings of a list of tokens, and nothing else. Each term is followed by white space or a comma.
+**The document**
+- The text is its declarations, then a series of tokens (terms, punctuation and white space), and nothing else. Each term is followed by white space or a comma. That a reader cuts the text into those same tokens is only tested.
 - By Turtle's grammar, those tokens state each of the graph's triples once, and no other. No subject has two statements, and a node that's written without a label is anonymous and is written in only one place.
-- Each IRI, prefixed name, label, language tag and bare number or Boolean is one that the grammar allows, and stands for its term. A relative IRI is written only under a declared, absolute base, against which RFC 3986 resolves it to its term, so it doesn't matter where the document is fetched from. A quoted string, long or not, reads back as its text and ends where it should, whatever it holds.
-- A string is long just when the switch is on and its text has a line feed. Any other is on one line, and is spelled the same in every style.
-- A node is spelled the same way wherever it stands. Two labels never get one spelling, and two namespaces never get one prefix.
-- No name is declared twice, and a name that you gave never stands for another namespace. With invented prefixes off, only your names are declared. Any base is yours.
+- Each IRI, prefixed name, label, language tag and bare number or Boolean is one that the grammar allows, and stands for its term.
+- A relative IRI is written only under a declared, absolute base, and RFC 3986 resolves it to the IRI that you gave. So it doesn't matter where the document is fetched from.
+- A quoted string, long or not, reads back as its text and ends where it should, whatever it holds.
+- A string is long just when `writes_long_strings` is on and its text has a line feed. Any other is on one line, and is quoted the same way in every style.
+- A node is spelled the same way wherever it stands, apart from the shorthands `a` and `()`. Two labels never get one spelling.
+- No prefix's name is declared twice, and a name that you gave never stands for another namespace. With invented prefixes off, only your names are declared. If a base is declared, it's yours.
 - The same triples and the same prefixes give the same text, in whatever order either were added.
 
 **Nesting and lists**
 - A node is nested only if it's anonymous and exactly one triple refers to it, and no node is ever inside itself.
-- A node is written as a cell of a list if, and only if, it starts a chain that ends in `rdf:nil`, in which each cell is nested and has one `rdf:first`, one `rdf:rest` and no other facts.
+- A chain is written as a list just when it ends in `rdf:nil`, and each of its cells is nested and has one `rdf:first`, one `rdf:rest` and no other facts.
 - No nested node is inside more than `depth_limit` brackets or lists, counting its own.
 
-**Prefixes**
-- Given how often each namespace is used, every invented prefix saves more bytes in its names than its declaration and a blank line take. A namespace goes without one only if its name, with any number that its rivals and your names call for, wouldn't. Counting the uses, and that the text uses each prefix wherever it can, are only tested.
-- The search among your prefixes finds the longest namespace that fits an IRI, if any does. What follows the base is offered just when it resolves to the IRI. That the text then has the first form that fits is only tested.
-- The same prefixes and base are chosen with long strings on as off. That the two finished texts have the same declarations, order, nesting and lists is only tested.
+That a node is nested wherever it can be, and so that a clean chain does become a list, is only tested.
 
-"Turtle's grammar" here is our own copy of the part that the writer uses: reading.stet for statements, grammar.stet and string_proofs.stet for terminals, resolving.stet for relative IRIs, and `spells` in document.stet for what a term's text means.
+**Choosing prefixes**
+
+These are proved of single steps of the writer. That the finished text follows them is only tested.
+- The search among your prefixes finds the longest namespace that fits an IRI, if any does.
+- The base fits an IRI just when it begins that IRI, and a reader would resolve the rest to it.
+- A prefix is invented for a namespace just when it saves more bytes than its declaration and a blank line take. Finding the namespaces, counting their uses and picking a word for each name are only tested.
+- Turning long strings on changes neither the prefixes nor the base that are chosen.
+
+"Turtle's grammar" here is our own copy of the part that the writer uses: reading.stet for statements, grammar.stet and string_proofs.stet for terminals, resolving.stet for relative IRIs, and `spells` in document.stet and prefixes.stet for what a term's text means. It takes a full IRI or a namespace exactly as it's written, which not every reader does (see Limits).
 
 ## What's only tested
 The tests write generated graphs of up to some hundreds of triples, which mix chains, cycles, lists and damaged lists with awkward terms and rival namespaces, in generated styles. They read each document back with a separate reader that follows the W3C grammar. No other project's parser has read the output yet.
@@ -173,6 +180,7 @@ The tests write generated graphs of up to some hundreds of triples, which mix ch
 - A node is nested wherever the rules and the depth limit allow, so a clean chain's cells are nested and it does fold. A cycle keeps only the label that it needs, on a node where that takes the fewest cells out of lists.
 - In the finished text, every invented prefix pays for itself by the rule above and is used wherever it can be, and none that would pay is missing.
 - Each IRI takes the first form that fits, by a slow model of the rules. Only what's used is declared, with the prefixes sorted by name, and a style changes no order, nesting or list.
+- Turning long strings on changes no declaration, order, nesting or list in the finished text.
 - A long string has as few backslashes on its quotation marks as a reader allows. Runs and lists of long strings wrap as a slow model does.
 - 3,000 prefixes make four large graphs less than three times slower to write (test/registry.stet).
 - Fixed examples check what prefixes are called, the sort order, indentation and wrapping.
