@@ -8,14 +8,14 @@ const e = "http://e.org/"
 const a: Term = :iri("http://e.org/a")
 
 // Returns the lines after the declaration.
-fn lines_of(graph: Graph, take style: Style = Style.new(writes_long_strings: true)) -> List<Text> {
+pub fn lines_of(graph: Graph, take style: Style = Style.new(writes_long_strings: true)) -> List<Text> {
   style.add_prefix("", e)
   text = graph.to_turtle(style: style)
   statements = text.strip_prefix("@prefix : <{e}> .\n\n")?.strip_suffix("\n")
   (statements else panic("the document declares one prefix")).split('\n').map(line => "{line}")
 }
 
-fn with_objects(objects: [Term]) -> Graph {
+pub fn with_objects(objects: [Term]) -> Graph {
   var graph = Graph.new()
   for object in objects { graph.add(a, "{e}p", object) }
   graph
