@@ -136,7 +136,7 @@ fn spelling(term: Term, chosen: Prefixes, style: Style) -> Text {
 }
 
 fn quoted(text: Str, style: Style) -> Text {
-  claim result.bytes == as_string(text, style)
+  claim result.bytes == as_string(text, style), literals.hides_nothing(result)
 
   is_long = style.writes_long_strings and text.has('\n')
   if is_long { literals.long_quoted(text) } else { literals.quoted(text) }

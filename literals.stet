@@ -118,6 +118,14 @@ fn hex_digit(value: u8) -> u8 {
   if value < 10 { '0' + value } else { 'A' + (value - 10) }
 }
 
+// Apart from a line feed, no character is a control, ends a line, or embeds, overrides or isolates
+// a direction of writing. This lists them for itself, so that it can judge the escapes.
+pub spec fn hides_nothing(written: [u8]) -> Bool {
+  every code in utf8_chars(written) {
+    code == 0x0a or code is not 0..=0x1f | 0x7f..=0x9f | 0x2028..=0x202e | 0x2066..=0x2069
+  }
+}
+
 // `string_reads_back` proves that Turtle reads this as the text.
 pub spec fn in_quotes(text: [u8]) -> [u8] { ['"'] + text.flat_map(escaped) + ['"'] }
 

@@ -8,7 +8,10 @@ const e = "http://e.org/"
 const a: Term = :iri("http://e.org/a")
 
 // Returns the lines after the declaration.
-pub fn lines_of(graph: Graph, take style: Style = Style.new(writes_long_strings: true)) -> List<Text> {
+pub fn lines_of(
+  graph: Graph,
+  take style: Style = Style.new(writes_long_strings: true),
+) -> List<Text> {
   style.add_prefix("", e)
   text = graph.to_turtle(style: style)
   statements = text.strip_prefix("@prefix : <{e}> .\n\n")?.strip_suffix("\n")

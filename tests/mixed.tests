@@ -10,8 +10,26 @@ import ./style_rules { Model }
 
 // Labels and strings are joined from these.
 const fragments: List<Text> = [
-  "", "a", "-", "_", ".", "x.0", "2d", " ", "é", "🐢", "\"", "\\", "\n", "\0", "#", " ] .", "> <",
+  "",
+  "a",
+  "-",
+  "_",
+  ".",
+  "x.0",
+  "2d",
+  " ",
+  "é",
+  "🐢",
+  "\"",
+  "\\",
+  "\n",
+  "\0",
+  "#",
+  " ] .",
+  "> <",
   "_:",
+  "\u{85}",
+  "\u{202e}",
 ]
 
 const values: List<Text> = [

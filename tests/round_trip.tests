@@ -163,6 +163,19 @@ test "every ASCII character reads back the same, at either end of a long string"
   expect_long_round_trip("{c}\n{c}")
 }
 
+test "every character is written as the model says and reads back, in both kinds of string" {
+  for first in 0..0x11_0000 by 0x1000 {
+    var text = "\n"
+    for code in first..first + 0x1000 {
+      if Char.of(u32(code)) is some(c) { text.push_char(c) }
+    }
+
+    for writes_long_strings in [false, true] {
+      expect_round_trip([fact(:web, :other, :string(text))], model: Model { writes_long_strings })
+    }
+  }
+}
+
 test "different labels stay different nodes" (labels: [Text; 3]) {
   expect_round_trip(labels.flat_map(label => [
     fact(:web, :other, :blank(label)),

@@ -82,10 +82,10 @@ fn Model.form(self, iri: Str) -> Text? {
 
 fn Model.string(self, value: Str) -> Text {
   var body = value.replace(`\`, `\\`).replace("\t", `\t`).replace("\r", `\r`)
-  for byte in value.bytes {
-    is_control = byte is 0..=0x1f | 0x7f and byte != '\n'
+  for c in Set.of(value.char_list()) {
+    is_control = Int(c) is 0..=0x1f | 0x7f..=0x9f | 0x2028..=0x202e | 0x2066..=0x2069 and c != '\n'
     if is_control {
-      body = body.replace("{Char(byte)}", `\u` + Int(byte).hex(4).upper_ascii())
+      body = body.replace("{c}", `\u` + Int(c).hex(4).upper_ascii())
     }
   }
 
