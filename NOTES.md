@@ -14,9 +14,10 @@ None.
 8. The order in which I give my prefixes makes no difference to the document.
 9. Unless I turn long strings on, every string stays on one line.
 10. Turning long strings on changes no declaration, order, nesting or list, and no literal that has no line feed.
+11. No string in a document has a bare character from U+0080 to U+009F, U+2028 to U+202E or U+2066 to U+2069.
 
 ## Other rules
-- Subjects, predicates and objects are sorted by their bytes. `rdf:type` comes first and is written `a`, IRIs come before anonymous nodes, and literals come last: plain strings, then tagged ones by tag, then the others by datatype.
+- Subjects, predicates and objects are sorted by their bytes as they were given, and not by their escapes. `rdf:type` comes first and is written `a`, IRIs come before anonymous nodes, and literals come last: plain strings, then tagged ones by tag, then the others by datatype.
 - An invented prefix's namespace ends at an IRI's last `#`, `/` or `:`. An IRI gets no invented prefix if the rest is empty, would need a backslash or is part of a host, which we take to run from the first `://` to the next `/` or `#`.
 - A prefix is invented only if that saves more bytes than its declaration and a blank line take, counting the uses that the caller's prefixes and base leave. So even `xsd:date` is written in full if it's used once, unless the caller gave a prefix for it.
 - Line breaks don't count in what a prefix saves. Savings are in bytes and lines are measured in characters, so a name such as `mydc100:` for `<dc:🐢:>` can wrap a line, and cost a few bytes more than it saves.
@@ -37,7 +38,6 @@ None.
 - IRIs are compared exactly as they were given, and never tidied. One with a `.` or `..` segment is accepted, and keeps it.
 - Tags keep their case, so `"x"@en-GB` and `"x"@en-gb` are distinct.
 - IRIs and tags only have to fit Turtle's grammar, so `http://e.org/100%`, `http://e.org/a#b#c` and the tag `abcdefghijkl` are accepted.
-- A string's backslashes and ASCII control characters are escaped, except for the line feeds of a long string.
 - In a long string, a quotation mark keeps its backslash only if it would be the third bare one in a row, or is the text's last character. So four in the middle of a text are written `""\""`.
-- Runs of objects and list items wrap at 100 characters. A long string fits on a line if its first line does, as it's written, with the opening quotes and any `[` and predicate before them. What follows it is measured on its last line.
+- Runs of objects and list items wrap at 100 characters, and an escape counts as the characters that are written. A long string fits on a line if its first line does, as it's written, with the opening quotes and any `[` and predicate before them. What follows it is measured on its last line.
 - An empty graph is an empty document. Any other ends with a newline.

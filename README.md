@@ -46,6 +46,14 @@ demo/main.stet is a longer example, with a list.
 
 `add` fails with a `Problem` for a literal as a subject, a relative IRI, an IRI with a space, a control character below U+0020 or one of ``<>"{}|^`\``, a malformed language tag, the tags `base` and `prefix` (which a reader may take for directives), or `rdf:langString` without a tag.
 
+## Escapes in strings
+In a plain, tagged or typed literal, a quotation mark, a backslash, a tab, a line feed and a carriage return are written `\"`, `\\`, `\t`, `\n` and `\r`. These hidden controls are written as `\u` and four hex digits in upper case, since they can't be seen, and some end a line or change the order in which it's shown:
+- the rest of U+0000 to U+001F, and U+007F to U+009F
+- U+2028 to U+202E
+- U+2066 to U+2069
+
+Every other character is written as it is, including the joiners and direction marks that ordinary writing needs.
+
 ## Your own prefixes and base
 Set up a `Style` once, and write any graph in it.
 
@@ -122,11 +130,12 @@ See "Methods" below."""@en .
 A plain, tagged or typed literal is then written between `"""` and `"""` if its text has a line feed. Any other literal is unchanged.
 - Each line feed is a real line break, with no indentation after it.
 - A quotation mark has a backslash only if it would be the third bare one in a row, or ends the text.
-- Backslashes, tabs, carriage returns and other ASCII control characters are still escaped.
+- Backslashes, tabs, carriage returns and hidden controls are still escaped.
 - Runs of objects and list items still wrap at 100 characters. A long string fits if its first line does, and what follows it is measured on its last.
 
 ## Limits
 - A long string's line breaks are part of its text. A tool that converts the file's line endings to CR LF, or trims spaces from the ends of its lines, changes that text.
+- Only strings have escapes. In an IRI, a namespace or a base, U+007F to U+009F, U+2028 to U+202E and U+2066 to U+2069 stay bare, so there they can still split a line or change the order in which it's shown.
 - Some readers remove `.` and `..` segments from an IRI, and so take `<http://e.org/a/../b>` for `<http://e.org/b>`. We keep them as they were given. Such a reader may do the same to a namespace, so avoid one like `http://e.org/.` for `http://e.org/.well-known`.
 - We don't check IRIs and language tags against their RFCs (3987 and BCP 47), but only against Turtle's grammar. A strict reader may reject a document with `http://e.org/100%` in it.
 
@@ -151,6 +160,7 @@ These hold for every graph, style and depth limit, whenever the call returns.
 - Each IRI, prefixed name, label, language tag and bare number or Boolean is one that the grammar allows, and stands for its term.
 - A relative IRI is written only under a declared, absolute base, and RFC 3986 resolves it to the IRI that you gave. So it doesn't matter where the document is fetched from.
 - A quoted string, long or not, reads back as its text and ends where it should, whatever it holds.
+- No quoted string, long or not, has a bare tab, carriage return or hidden control. Only the characters under "Escapes in strings" are ever escaped.
 - A string is long just when `writes_long_strings` is on and its text has a line feed. Any other is on one line, and is quoted the same way in every style.
 - A node is spelled the same way wherever it stands, apart from the shorthands `a` and `()`. Two labels never get one spelling.
 - No prefix's name is declared twice, and a name that you gave never stands for another namespace. With invented prefixes off, only your names are declared. If a base is declared, it's yours.
@@ -181,6 +191,7 @@ The tests write generated graphs of up to some hundreds of triples, which mix ch
 - In the finished text, every invented prefix pays for itself by the rule above and is used wherever it can be, and none that would pay is missing.
 - Each IRI takes the first form that fits, by a slow model of the rules. Only what's used is declared, with the prefixes sorted by name, and a style changes no order, nesting or list.
 - Turning long strings on changes no declaration, order, nesting or list in the finished text.
+- Every Unicode character is written as a slow model says, in both kinds of string.
 - A long string has as few backslashes on its quotation marks as a reader allows. Runs and lists of long strings wrap as a slow model does.
 - 3,000 prefixes make four large graphs less than three times slower to write (test/registry.stet).
 - Fixed examples check what prefixes are called, the sort order, indentation and wrapping.

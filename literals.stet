@@ -54,56 +54,57 @@ fn is_digits(text: Str) -> Bool { not text.is_empty() and text.bytes.all(c => c.
 
 // Returns the text in double quotes, on one line.
 pub fn quoted(text: Str) -> Text {
-  claim result.bytes == in_quotes(text)
+  claim result.bytes == in_quotes(text), hides_nothing(result)
 
-  quoted_bytes(text).into_text() else panic("escapes only put ASCII in place of ASCII")
-}
+  var out = `"`, rest = text
+  out.reserve(text.size + 1)
+  while rest.next_char() is some(c) {
+    invariant out.bytes + utf8_chars(rest).flat_map(escaped)
+      == `"` + utf8_chars(text).flat_map(escaped)
+    invariant hides_nothing(out)
 
-fn quoted_bytes(text: [u8]) -> List<u8> {
-  claim result == in_quotes(text)
+    add_escaped(edit out, c)
+  }
 
-  var out: List<u8> = ['"']
-  for byte in text { add_escaped(edit out, byte) }
   out.push('"')
   out
 }
 
 // Returns the text in triple quotes, with its line feeds and most quotation marks as they are.
 pub fn long_quoted(text: Str) -> Text {
-  claim result.bytes == in_long_quotes(text)
+  claim result.bytes == in_long_quotes(text), hides_nothing(result)
 
-  long_quoted_bytes(text).into_text() else panic("escapes only put ASCII in place of ASCII")
-}
-
-fn long_quoted_bytes(text: [u8]) -> List<u8> {
-  claim result == in_long_quotes(text)
-
-  var out: List<u8> = ['"', '"', '"'], bare_quotes = 0
-  for at, byte in text {
-    invariant out + long_body(text[at..], bare_quotes) == `"""` + long_body(text, 0)
+  var out = `"""`, rest = text, bare_quotes = 0
+  out.reserve(text.size + 3)
+  while rest.next_char() is some(c) {
+    invariant out.bytes + long_body(utf8_chars(rest), bare_quotes)
+      == `"""` + long_body(utf8_chars(text), 0)
+    invariant hides_nothing(out)
 
     // A third quotation mark in a row would end the string, and a last one would end it early.
-    is_bare_quote = byte == '"' and bare_quotes < 2 and at < text.size - 1
-    if is_bare_quote or byte == '\n' { out.push(byte) } else { add_escaped(edit out, byte) }
+    is_bare_quote = c == '"' and bare_quotes < 2 and not rest.is_empty()
+    if is_bare_quote or c == '\n' { out.push_char(c) } else { add_escaped(edit out, c) }
     bare_quotes = if is_bare_quote { bare_quotes + 1 } else { 0 }
   }
 
-  out.extend(['"', '"', '"'])
+  out.add(`"""`)
   out
 }
 
-fn add_escaped(edit out: List<u8>, byte: u8) {
-  if escape_letter(byte) is some(letter) {
-    out.extend(['\\', letter])
-  } else if byte < 0x20 or byte == 0x7f {
-    // Turtle allows the other control characters as they are, but a person couldn't see them.
-    out.extend(['\\', 'u', '0', '0', hex_digit(byte / 16), hex_digit(byte % 16)])
-  } else {
-    out.push(byte)
-  }
+inline fn add_escaped(edit out: Text, c: Char) {
+  claim out.bytes == (old out).bytes + escaped(Int(c))
+  claim if hides_nothing(old out) { hides_nothing(out) }
+
+  if c is not '"' | '\\' and not is_hidden_control(c) { return out.push_char(c) }
+
+  out.push('\\')
+  if escape_letter(c) is some(letter) { return out.push(letter) }
+
+  out.push('u')
+  for digit in hex_digits(Int(c)) { out.push(digit) }
 }
 
-table escape_letter(byte: u8) -> u8? {
+table escape_letter(c: Char) -> Ascii? {
   '"'  => '"'
   '\\' => '\\'
   '\n' => 'n'
@@ -112,10 +113,25 @@ table escape_letter(byte: u8) -> u8? {
   else => none
 }
 
-fn hex_digit(value: u8) -> u8 {
-  require value < 16
+// Turtle allows these as they are, but a person couldn't see them, and some end a line or change
+// the order in which it's shown. Joiners and direction marks stay bare, for ordinary writing.
+table is_hidden_control(c: Char) -> Bool {
+  '\0'..='\u{1f}' or '\u{7f}'..='\u{9f}' => true
+  '\u{2028}'..='\u{202e}' or '\u{2066}'..='\u{2069}' => true
+  else                                   => false
+}
 
-  if value < 10 { '0' + value } else { 'A' + (value - 10) }
+fn hex_digits(code: Int) -> [Ascii; 4] {
+  require 0 <= code <= 0xffff
+
+  (high, low) = (code / 0x100, code % 0x100)
+  [hex_digit(high / 16), hex_digit(high % 16), hex_digit(low / 16), hex_digit(low % 16)]
+}
+
+fn hex_digit(value: Int) -> Ascii {
+  require 0 <= value < 16
+
+  if value < 10 { '0' + u8(value) } else { 'A' + u8(value - 10) }
 }
 
 // Apart from a line feed, no character is a control, ends a line, or embeds, overrides or isolates
@@ -127,30 +143,39 @@ pub spec fn hides_nothing(written: [u8]) -> Bool {
 }
 
 // `string_reads_back` proves that Turtle reads this as the text.
-pub spec fn in_quotes(text: [u8]) -> [u8] { ['"'] + text.flat_map(escaped) + ['"'] }
+pub spec fn in_quotes(text: [u8]) -> [u8] { ['"'] + utf8_chars(text).flat_map(escaped) + ['"'] }
 
 // `long_string_reads_back` proves that Turtle reads this as the text.
-pub spec fn in_long_quotes(text: [u8]) -> [u8] { `"""` + long_body(text, 0) + `"""` }
+pub spec fn in_long_quotes(text: [u8]) -> [u8] { `"""` + long_body(utf8_chars(text), 0) + `"""` }
 
-// How the rest of a text is written, after this many bare quotation marks in a row.
-spec fn long_body(text: [u8], bare_quotes: Int) -> [u8] {
-  decreases text.size
+// How the rest of a text's characters are written, after this many bare quotation marks in a row.
+spec fn long_body(codes: [Int], bare_quotes: Int) -> [u8] {
+  decreases codes.size
 
-  match text {
+  match codes {
     [] => []
-    ['"', _, ..] if bare_quotes < 2 => ['"'] + long_body(text[1..], bare_quotes + 1)
-    ['\n', ..] => ['\n'] + long_body(text[1..], 0)
-    [byte, ..] => escaped(byte) + long_body(text[1..], 0)
+    ['"', _, ..] if bare_quotes < 2 => ['"'] + long_body(codes[1..], bare_quotes + 1)
+    ['\n', ..] => ['\n'] + long_body(codes[1..], 0)
+    [code, ..] => escaped(code) + long_body(codes[1..], 0)
   }
 }
 
-pub spec fn escaped(byte: u8) -> [u8] {
-  match byte {
-    '"' | '\\' => ['\\', byte]
+pub spec fn escaped(code: Int) -> [u8] {
+  match code {
+    '"' | '\\' => ['\\', u8(code)]
     '\n' => ['\\', 'n']
     '\r' => ['\\', 'r']
     '\t' => ['\\', 't']
-    0..=0x1f | 0x7f => ['\\', 'u', '0', '0', hex_digit(byte / 16), hex_digit(byte % 16)]
-    else => [byte]
+    0..=0x1f | 0x7f..=0x9f | 0x2028..=0x202e | 0x2066..=0x2069 =>
+      `\u` + in_hex(code / 0x100) + in_hex(code % 0x100)
+    0x20..=0x10_ffff => utf8_of(code)
+    else => []
   }
+}
+
+spec fn in_hex(byte: Int) -> [u8] {
+  require 0 <= byte < 0x100
+
+  digits = "0123456789ABCDEF"
+  [digits[byte / 16], digits[byte % 16]]
 }

@@ -2,7 +2,8 @@
 
 part of literals
 
-spec data Reading { text: List<u8>, after: List<u8> }
+// A text is the codes of its characters here, since that's what an escape states.
+spec data Reading { text: List<Int>, after: List<u8> }
 
 // Reads Turtle's STRING_LITERAL_QUOTE from just after its opening quote. It's written from the
 // grammar, and rejects the escapes that it doesn't need to know.
@@ -10,13 +11,13 @@ spec fn read_string(input: [u8]) -> Reading? {
   decreases input.size
 
   if input.first() == '"' { return Reading { text: [], after: input[1..] } }
-  (byte, size) = try read_byte(input)
+  (code, size) = try read_character(input)
   rest = try read_string(input[size..])
-  Reading { text: [byte] + rest.text, after: rest.after }
+  Reading { text: [code] + rest.text, after: rest.after }
 }
 
-// Returns the byte that the input begins by stating, and how many it takes to state it.
-spec fn read_byte(input: [u8]) -> (u8, Int)? {
+// Returns the character that the input begins by stating, and how many bytes it takes to state it.
+spec fn read_character(input: [u8]) -> (Int, Int)? {
   claim if result is some((_, size)) { 1 <= size <= input.size }
 
   match input {
@@ -25,23 +26,32 @@ spec fn read_byte(input: [u8]) -> (u8, Int)? {
     ['\\', 'r', ..] => ('\r', 2)
     ['\\', '"', ..] => ('"', 2)
     ['\\', '\\', ..] => ('\\', 2)
-    ['\\', 'u', '0', '0', high, low, ..] => {
-      code = 16 * (try high.to_digit(16)) + (try low.to_digit(16))
-      if code < 0x80 { (u8(code), 6) } else { none }
-    }
+    ['\\', 'u', a, b, c, d, ..] => (0x100 * (try hex_pair(a, b)) + (try hex_pair(c, d)), 6)
     [] | ['\\' | '"' | '\n' | '\r', ..] => none
-    [byte, ..] => (byte, 1)
+    else => if utf8_whole(input, 0) { (utf8_point(input, 0), utf8_width(input[0])) } else { none }
   }
 }
 
-proof fn byte_reads_back(byte: u8, after: [u8]) {
-  claim read_byte(escaped(byte) + after) is some((found, size))
-    and found == byte
-    and size == escaped(byte).size
-  claim (escaped(byte) + after).first() != '"'
+spec fn hex_pair(high: u8, low: u8) -> Int? {
+  16 * (try high.to_digit(16)) + (try low.to_digit(16))
 }
 
-proof fn body_reads_back(text: [u8], after: [u8]) {
+spec fn is_character(code: Int) -> Bool { code is 0..=0xd7ff | 0xe000..=0x10_ffff }
+
+proof fn decodes_to_characters(text: [u8]) {
+  claim every code in utf8_chars(text) { is_character(code) }
+}
+
+proof fn character_reads_back(code: Int, after: [u8]) {
+  require is_character(code)
+  claim read_character(escaped(code) + after) is some((found, size))
+    and found == code
+    and size == escaped(code).size
+  claim (escaped(code) + after).first() != '"'
+}
+
+proof fn body_reads_back(text: [Int], after: [u8]) {
+  require every code in text { is_character(code) }
   claim read_string(text.flat_map(escaped) + ['"'] + after) is some(reading)
     and reading.text == text
     and reading.after == after
@@ -49,7 +59,7 @@ proof fn body_reads_back(text: [u8], after: [u8]) {
   if text.size > 0 {
     rest = text[1..].flat_map(escaped) + ['"'] + after
     prove text.flat_map(escaped) + ['"'] + after == escaped(text[0]) + rest
-    byte_reads_back(text[0], rest)
+    character_reads_back(text[0], rest)
     body_reads_back(text[1..], after)
   }
 }
@@ -59,11 +69,12 @@ pub proof fn string_reads_back(text: Str, after: [u8]) {
   claim if quoted(text) returns written {
     written.bytes.first() == '"'
       and read_string(written.bytes[1..] + after) is some(reading)
-      and reading.text == text.bytes
+      and reading.text == utf8_chars(text)
       and reading.after == after
   }
 
-  body_reads_back(text.bytes, after)
+  decodes_to_characters(text)
+  body_reads_back(utf8_chars(text), after)
 }
 
 // Reads STRING_LITERAL_LONG_QUOTE from just after its opening quotes. It may hold line breaks and
@@ -72,14 +83,19 @@ spec fn read_long_string(input: [u8]) -> Reading? {
   decreases input.size
 
   if input is ['"', '"', '"', ..] { return Reading { text: [], after: input[3..] } }
-  (byte, size) = if input is ['"' | '\n' | '\r', ..] { (input[0], 1) } else { try read_byte(input) }
+  (code, size) = if input is ['"' | '\n' | '\r', ..] {
+    (Int(input[0]), 1)
+  } else {
+    try read_character(input)
+  }
+
   rest = try read_long_string(input[size..])
-  Reading { text: [byte] + rest.text, after: rest.after }
+  Reading { text: [code] + rest.text, after: rest.after }
 }
 
-proof fn long_body_reads_back(text: [u8], bare_quotes: Int, after: [u8]) {
+proof fn long_body_reads_back(text: [Int], bare_quotes: Int, after: [u8]) {
   decreases text.size
-  require bare_quotes >= 0
+  require bare_quotes >= 0, every code in text { is_character(code) }
   claim read_long_string(long_body(text, bare_quotes) + `"""` + after) is some(reading)
     and reading.text == text
     and reading.after == after
@@ -87,18 +103,18 @@ proof fn long_body_reads_back(text: [u8], bare_quotes: Int, after: [u8]) {
   if text.size > 0 {
     is_bare_quote = text is ['"', _, ..] and bare_quotes < 2
     next = if is_bare_quote { bare_quotes + 1 } else { 0 }
-    start = if is_bare_quote or text[0] == '\n' { [text[0]] } else { escaped(text[0]) }
+    start = if is_bare_quote or text[0] == '\n' { [u8(text[0])] } else { escaped(text[0]) }
     rest = long_body(text[1..], next) + `"""` + after
     prove long_body(text, bare_quotes) + `"""` + after == start + rest
     if is_bare_quote { quotes_stop_at_two(text[1..], next, `"""` + after) }
-    byte_reads_back(text[0], rest)
+    character_reads_back(text[0], rest)
     long_body_reads_back(text[1..], next, after)
   }
 }
 
 // A bare quotation mark is never followed by two more, which would end the string.
-proof fn quotes_stop_at_two(text: [u8], bare_quotes: Int, after: [u8]) {
-  require text.size > 0, bare_quotes > 0
+proof fn quotes_stop_at_two(text: [Int], bare_quotes: Int, after: [u8]) {
+  require text.size > 0, bare_quotes > 0, every code in text { is_character(code) }
   claim long_body(text, bare_quotes) + after is not ['"', '"', ..]
 }
 
@@ -107,9 +123,10 @@ pub proof fn long_string_reads_back(text: Str, after: [u8]) {
   claim if long_quoted(text) returns written {
     written.bytes is ['"', '"', '"', ..]
       and read_long_string(written.bytes[3..] + after) is some(reading)
-      and reading.text == text.bytes
+      and reading.text == utf8_chars(text)
       and reading.after == after
   }
 
-  long_body_reads_back(text.bytes, 0, after)
+  decodes_to_characters(text)
+  long_body_reads_back(utf8_chars(text), 0, after)
 }
