@@ -58,11 +58,13 @@ pub fn quoted(text: Str) -> Text {
 
   var out = `"`, rest = text
   out.reserve(text.size + 1)
-  while rest.next_char() is some(c) {
+  loop {
     invariant out.bytes + utf8_chars(rest).flat_map(escaped)
       == `"` + utf8_chars(text).flat_map(escaped)
     invariant hides_nothing(out)
 
+    if cut_plain_start(edit rest) is some(plain) { out.add(plain) }
+    c = rest.next_char() else break
     add_escaped(edit out, c)
   }
 
@@ -76,10 +78,19 @@ pub fn long_quoted(text: Str) -> Text {
 
   var out = `"""`, rest = text, bare_quotes = 0
   out.reserve(text.size + 3)
-  while rest.next_char() is some(c) {
-    invariant out.bytes + long_body(utf8_chars(rest), bare_quotes)
-      == `"""` + long_body(utf8_chars(text), 0)
+  spec whole = `"""` + long_body(utf8_chars(text), 0)
+  loop {
+    invariant out.bytes + long_body(utf8_chars(rest), bare_quotes) == whole
     invariant hides_nothing(out)
+
+    if cut_plain_start(edit rest) is some(plain) {
+      out.add(plain)
+      bare_quotes = 0
+    }
+
+    prove out.bytes + long_body(utf8_chars(rest), bare_quotes) == whole
+    c = rest.next_char() else break
+    prove (utf8_chars(rest).size == 0) == rest.is_empty()
 
     // A third quotation mark in a row would end the string, and a last one would end it early.
     is_bare_quote = c == '"' and bare_quotes < 2 and not rest.is_empty()
@@ -90,6 +101,27 @@ pub fn long_quoted(text: Str) -> Text {
   out.add(`"""`)
   out
 }
+
+// Cuts off a run of characters that plainly need no escape, since it's quicker to copy them than to
+// decode them.
+inline fn cut_plain_start(edit rest: Str) -> Str? {
+  claim if result is some(plain) {
+    hides_nothing(plain) and is_written_bare(plain, old rest, rest)
+  } else {
+    rest == old rest
+  }
+
+  text = rest
+  size = text.bytes.find_where(may_need_escape) else text.size
+  if size == 0 { return none }
+
+  proof plain_start_stays_bare(text, size)
+  rest = text[size..]
+  text[..size]
+}
+
+// In UTF-8, each hidden control outside ASCII begins with C2 or E2.
+fn may_need_escape(byte: u8) -> Bool { byte is 0..=0x1f | '"' | '\\' | 0x7f | 0xc2 | 0xe2 }
 
 inline fn add_escaped(edit out: Text, c: Char) {
   claim out.bytes == (old out).bytes + escaped(Int(c))

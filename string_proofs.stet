@@ -130,3 +130,23 @@ pub proof fn long_string_reads_back(text: Str, after: [u8]) {
   decodes_to_characters(text)
   long_body_reads_back(utf8_chars(text), 0, after)
 }
+
+// In either kind of string, the text is written as its start, unchanged, and then as its rest is.
+spec fn is_written_bare(start: [u8], text: [u8], rest: [u8]) -> Bool {
+  utf8_chars(text).flat_map(escaped) == start + utf8_chars(rest).flat_map(escaped)
+    and every bare_quotes: Int {
+      long_body(utf8_chars(text), bare_quotes) == start + long_body(utf8_chars(rest), 0)
+    }
+}
+
+proof fn plain_start_stays_bare(text: [u8], size: Int) {
+  decreases size
+  require is_utf8(text), 0 < size <= text.size, text.is_boundary(size)
+  require every byte in text[..size] { not may_need_escape(byte) }
+  claim hides_nothing(text[..size]), is_written_bare(text[..size], text, text[size..])
+
+  width = utf8_width(text[0])
+  utf8_rest(text)
+  prove width <= size, escaped(utf8_point(text, 0)) == text[..width]
+  if width < size { plain_start_stays_bare(text[width..], size - width) }
+}
