@@ -4,6 +4,7 @@ import ./bases
 import ./grammar
 import ./names
 import ./resolving
+import ./sorted_blocks { Place, SortedBlocks }
 import ./styles { Prefix, Style }
 import ./terms { is_writable_iri }
 
@@ -33,17 +34,17 @@ pub type Prefixes {
   // The name of each namespace that has a prefix, whether it was given or invented.
   pub readonly names: Map<Text, Text>,
   // The ones that were given, sorted by namespace.
-  given: List<Prefix>,
+  given: SortedBlocks<Prefix>,
   pub readonly base: Text?,
 }
   claim are_usable(@names)
-  claim every prefix in @given { @names.get(prefix.namespace) == prefix.name }
+  claim every prefix in @given.items() { @names.get(prefix.namespace) == prefix.name }
   claim if @base is some(base) { bases.can_be_base(base) }
 
 // What a document's IRIs call for.
 pub data Uses {
-  // The positions of the style's prefixes that are used.
-  given: Set<Size> = Set(),
+  // The places of the style's prefixes that are used.
+  given: Set<Place> = Set(),
   needs_base: Bool = false,
   // How many times the document has a name from each namespace, where the style has no form for it.
   others: Map<Text, Size> = Map(),
@@ -52,8 +53,8 @@ pub data Uses {
 pub fn Uses.add(edit self, iri: Str, count: Size, style: Style) {
   claim if (old self).suit(style) and is_writable_iri(iri) { @suit(style) }
 
-  if styles.find_best(style.by_namespace, iri) is some(position) {
-    @given.add(position)
+  if styles.find_best(style.by_namespace, iri) is some(place) {
+    @given.add(place)
   } else if style.base is some(base) and bases.reference(base, iri) is not none {
     @needs_base = true
   } else if style.invents_prefixes and names.split(iri) is some((namespace, _)) {
@@ -77,7 +78,7 @@ pub fn choose(uses: Uses, style: Style) -> Prefixes {
       or is_not_worth_naming(result.names, style, stem_for(namespace), namespace, count)
   }
 
-  given = uses.given.keys().sorted().map(position => style.by_namespace[position])
+  given = uses.given.keys().sorted().map(place => copy style.by_namespace.at(place))
   var chosen = invent(uses.others, style)
   spec invented = chosen
   prove every prefix in given { style.gives(prefix) }
@@ -93,7 +94,11 @@ pub fn choose(uses: Uses, style: Style) -> Prefixes {
 
   proof names_stay_taken(invented, chosen, style)
 
-  Prefixes { names: chosen, given, base: if uses.needs_base { style.base } else { none } }
+  Prefixes {
+    names: chosen,
+    given: SortedBlocks.of(given),
+    base: if uses.needs_base { style.base } else { none },
+  }
 }
 
 // Returns a name for each namespace that's used often enough to pay for one.
@@ -243,8 +248,8 @@ pub fn Prefixes.spelling(self, iri: Str) -> Text {
   claim if is_writable_iri(iri) { @spells(result, iri) }
 
   // The best of the style's prefixes for each of the document's IRIs is among those that it uses.
-  if styles.find_best(@given, iri) is some(position) {
-    prefix = @given[position]
+  if styles.find_best(@given, iri) is some(place) {
+    prefix = @given.at(place)
     "{prefix.name}:{iri[prefix.namespace.size..]}"
   } else if @base is some(base) and bases.reference(base, iri) is some(reference) {
     "<{reference}>"
@@ -277,9 +282,10 @@ spec fn is_relative_form(text: [u8], base: [u8], iri: [u8]) -> Bool {
 // lets us invent, and any base is the caller's.
 pub spec fn Prefixes.keep_to(self, style: Style) -> Bool {
   (@base is none or @base == style.base) and every namespace, name in @names {
-    (style.invents_prefixes or style.reserves(name)) and every prefix in style.by_namespace {
-      prefix.name != name or prefix.namespace == namespace
-    }
+    (style.invents_prefixes or style.reserves(name))
+      and every prefix in style.by_namespace.items() {
+        prefix.name != name or prefix.namespace == namespace
+      }
   }
 }
 
@@ -287,7 +293,7 @@ pub spec fn Uses.suit(self, style: Style) -> Bool {
   every namespace, _ in @others {
     style.invents_prefixes
       and is_writable_iri(namespace)
-      and every prefix in style.by_namespace { prefix.namespace != namespace }
+      and every prefix in style.by_namespace.items() { prefix.namespace != namespace }
   }
 }
 

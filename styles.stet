@@ -5,6 +5,7 @@ part style_proofs
 import ./bases
 import ./grammar
 import ./names
+import ./sorted_blocks { Keyed, Place, SortedBlocks }
 import ./terms
 
 pub type StyleProblem =
@@ -31,23 +32,37 @@ StyleProblem is Shown {
 
 pub data Prefix { name: Text, namespace: Text }
 
-// Both lists are sorted, so they're quick to search, and keep no trace of the order of the calls.
+pub Prefix is Keyed {
+  fn key(self) -> Str { @namespace }
+}
+
+data Name { text: Text }
+
+Name is Keyed {
+  fn key(self) -> Str { @text }
+}
+
+// Both lists are quick to search and to add to, and keep no trace of the order of the calls.
 pub type Style {
-  internal readonly by_namespace: List<Prefix>,
-  names: List<Text>,
+  internal readonly by_namespace: SortedBlocks<Prefix>,
+  names: SortedBlocks<Name>,
   internal readonly base: Text?,
   internal readonly invents_prefixes: Bool,
   internal readonly writes_long_strings: Bool,
 }
-  claim @by_namespace.strictly_sorted(sorts_before), @names.strictly_sorted((a, b) => a < b)
-  claim every prefix in @by_namespace {
+  claim @by_namespace.is_cut_by_hash(), @names.is_cut_by_hash()
+  claim every prefix in @by_namespace.items() {
     is_good_name(prefix.name)
       and terms.is_writable_iri(prefix.namespace)
-      and @names.has(prefix.name)
+      and @names.items().has(Name { text: prefix.name })
   }
 
-  claim every name in @names { @reserves(name) }
-  claim @by_namespace.all_distinct(prefix => prefix.name)
+  claim every name in @names.items() { @reserves(name.text) }
+  claim every one in @by_namespace.items() {
+    every other in @by_namespace.items() {
+      (one.name == other.name) == (one.namespace == other.namespace)
+    }
+  }
   claim if @base is some(base) { bases.can_be_base(base) }
 
 // With `writes_long_strings`, a literal that has a line feed is written on several lines.
@@ -56,7 +71,13 @@ pub fn Style.new(invents_prefixes: Bool = true, writes_long_strings: Bool = fals
   claim result.base is none, result.invents_prefixes == invents_prefixes
   claim result.writes_long_strings == writes_long_strings
 
-  Style { by_namespace: [], names: [], base: none, invents_prefixes, writes_long_strings }
+  Style {
+    by_namespace: SortedBlocks.of([]),
+    names: SortedBlocks.of([]),
+    base: none,
+    invents_prefixes,
+    writes_long_strings,
+  }
 }
 
 // Gives a namespace a name, unless it has that name already. A refusal changes nothing.
@@ -64,7 +85,7 @@ pub fn Style.add_prefix(edit self, name: Str, namespace: Str) fails StyleProblem
   claim succeeds
     == (is_good_name(name)
       and terms.is_writable_iri(namespace)
-      and every other in old @by_namespace {
+      and every other in (old @by_namespace).items() {
         (other.name == name) == (other.namespace == namespace)
       })
 
@@ -84,14 +105,14 @@ pub fn Style.add_prefix(edit self, name: Str, namespace: Str) fails StyleProblem
   if not names.is_prefix_name(name) or names.is_keyword(name) { fail :bad_name(name) }
   if terms.iri_problem(namespace) is not none { fail :bad_namespace(namespace) }
 
-  prefix = Prefix { name, namespace }
-  place = @by_namespace.partition_point(other => other.namespace < namespace)
-  if @by_namespace.get(place) == prefix { return }
+  rival = @by_namespace.get(namespace)
+  if rival?.name == name { return }
   if @has_name(name) { fail :name_taken(name) }
-  if @by_namespace.get(place)?.namespace == namespace { fail :namespace_taken(namespace) }
+  if rival is not none { fail :namespace_taken(namespace) }
 
-  @by_namespace.insert(place, prefix)
-  @names.insert(@names.partition_point(other => other < name), name)
+  prove is_good_name(name), terms.is_writable_iri(namespace)
+  @by_namespace.add(Prefix { name, namespace })
+  @names.add(Name { text: name })
 }
 
 // Sets the IRI that others are written relative to, in place of any earlier one. A refusal changes
@@ -109,18 +130,19 @@ pub fn Style.set_base(edit self, base: Str) fails StyleProblem {
 internal fn Style.has_name(self, name: Str) -> Bool {
   claim result == @reserves(name)
 
-  @names.get(@names.partition_point(other => other < name)) == name
+  @names.get(name) is not none
 }
 
-// Returns the position of the prefix with the longest namespace that fits the IRI. The prefixes are
+// Returns the place of the prefix with the longest namespace that fits the IRI. The prefixes are
 // sorted by namespace, so of those that begin the IRI, the longest comes last.
-pub fn find_best(prefixes: [Prefix], iri: Str) -> Size? {
-  claim if result is some(best) { best < prefixes.size and fits(prefixes[best].namespace, iri) }
-  claim if prefixes.strictly_sorted(sorts_before) {
-    every prefix in prefixes {
-      if fits(prefix.namespace, iri) {
-        result is some(best) and prefix.namespace.size <= prefixes[best].namespace.size
-      }
+pub fn find_best(prefixes: SortedBlocks<Prefix>, iri: Str) -> Place? {
+  claim if result is some(best) {
+    prefixes.has_place(best) and fits(prefixes.at(best).namespace, iri)
+  }
+
+  claim every prefix in prefixes.items() {
+    if fits(prefix.namespace, iri) {
+      result is some(best) and prefix.namespace.size <= prefixes.at(best).namespace.size
     }
   }
 
@@ -129,16 +151,15 @@ pub fn find_best(prefixes: [Prefix], iri: Str) -> Size? {
   shortest = names.earliest_local_start(iri)
   var longest: Int = iri.size
   while longest >= shortest {
-    invariant if prefixes.strictly_sorted(sorts_before) {
-      every prefix in prefixes {
-        not fits(prefix.namespace, iri) or prefix.namespace.size <= longest
-      }
+    invariant every prefix in prefixes.items() {
+      not fits(prefix.namespace, iri) or prefix.namespace.size <= longest
     }
 
     start = iri.bytes[..longest]
-    last = prefixes.partition_point(prefix => prefix.namespace.bytes <= start) - 1
-    proof last_has_every_start(prefixes, start, last)
-    namespace = (try prefixes.get(last)).namespace
+    proof starts_sort_first(prefixes.items(), start)
+    last = try prefixes.find_last_up_to(start)
+    namespace = prefixes.at(last).namespace
+    proof last_has_every_start(prefixes.items(), start, namespace)
     if iri.strip_prefix(namespace) is some(rest)
         and (rest.is_empty() or names.is_local_name(rest)) {
       return last
@@ -157,15 +178,15 @@ pub spec fn fits(namespace: [u8], iri: [u8]) -> Bool {
     and (namespace.size == iri.size or grammar.is_local_name(iri[namespace.size..]))
 }
 
-internal spec fn Style.gives(self, prefix: Prefix) -> Bool { @by_namespace.has(prefix) }
+internal spec fn Style.gives(self, prefix: Prefix) -> Bool { @by_namespace.items().has(prefix) }
 
 internal spec fn Style.reserves(self, name: [u8]) -> Bool {
-  any prefix in @by_namespace { prefix.name.bytes == name }
+  any prefix in @by_namespace.items() { prefix.name.bytes == name }
 }
 
-pub spec fn sorts_before(one: Prefix, other: Prefix) -> Bool { one.namespace < other.namespace }
-
 spec fn is_good_name(name: [u8]) -> Bool {
+  opaque
+
   grammar.is_prefix_name(name)
     and not name.equals_no_case_ascii("base")
     and not name.equals_no_case_ascii("prefix")

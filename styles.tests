@@ -32,6 +32,19 @@ test "a pair may be repeated, but a name has one namespace and a namespace has o
   expect style == before
 }
 
+test "each name and namespace of a large registry stays taken" {
+  var style = Style.new()
+  for n in reverse 0..1000 { style.add_prefix("p{n}", "e:{n}") }
+  before = style
+  for n in 0..1000 {
+    style.add_prefix("p{n}", "e:{n}")
+    expect style.add_prefix("p{n}", "e:new") fails :name_taken(_)
+    expect style.add_prefix("new", "e:{n}") fails :namespace_taken(_)
+  }
+
+  expect style == before
+}
+
 test "a prefix with several faults is refused for the first" {
   var style = Style.new()
   style.add_prefix("ex", "http://e.org/")

@@ -62,9 +62,9 @@ fn is_base(iri: Str) -> Bool {
 }
 
 // Each IRI adds a piece to an earlier one, so that many begin each other.
-fn tangled(seed: u64) -> List<Triple> {
+fn tangled(seed: u64, count: Size = 60) -> List<Triple> {
   var rng = random.new(seed), iris: List<Text> = ["http://example.org", "http://example.org/"]
-  for _ in 0..60 {
+  for _ in 0..count {
     iris.push(iris[rng.below(iris.size)] + pieces[rng.below(pieces.size)])
   }
 
@@ -74,6 +74,14 @@ fn tangled(seed: u64) -> List<Triple> {
 test "IRIs that begin each other take the right forms, in any style" (seed: u64, style_seed: u64) {
   triples = tangled(seed)
   expect_round_trip(triples, model: style_for(triples, style_seed))
+}
+
+// A style keeps about 127 prefixes in a block, so here a search may have to go back to another.
+test "IRIs take the right forms among hundreds of namespaces that begin each other" {
+  triples = tangled(u64(each(0..4)), 900)
+  namespaces = Set.of(triples[..600].filter_map(triple => iri_in(triple.subject))).keys()
+  prefixes = List.filled_by(namespaces.size, n => ("example{n}", copy namespaces[n]))
+  expect_round_trip(triples, model: Model { prefixes })
 }
 
 test "a base is refused just when the model refuses it" (seed: u64) {
