@@ -223,8 +223,9 @@ fn telling_words(text: Str) -> List<Text> {
 
   text.bytes
     .split_where(c => not c.is_letter())
+    .filter(word => word.size > 1)
     .map(word => word.first_items(max_stem_size).utf8_lossy().lower_ascii())
-    .filter(word => word.size > 1 and not filler_words.has(word))
+    .filter(word => not filler_words.has(word))
 }
 
 // Returns the lines that begin the document, with the prefixes in order of their names.

@@ -148,9 +148,10 @@ pub fn find_best(prefixes: SortedBlocks<Prefix>, iri: Str) -> Place? {
 
   if prefixes.is_empty() { return none }
 
-  shortest = names.earliest_local_start(iri)
-  var longest: Int = iri.size
+  var shortest = 0, longest: Int = iri.size
   while longest >= shortest {
+    invariant shortest <= iri.size,
+      every at in 0..shortest { not grammar.is_local_name(iri.bytes[at..]) }
     invariant every prefix in prefixes.items() {
       not fits(prefix.namespace, iri) or prefix.namespace.size <= longest
     }
@@ -164,6 +165,9 @@ pub fn find_best(prefixes: SortedBlocks<Prefix>, iri: Str) -> Place? {
         and (rest.is_empty() or names.is_local_name(rest)) {
       return last
     }
+
+    // The first try usually fits, so this waits until it hasn't.
+    if longest == iri.size { shortest = names.earliest_local_start(iri) }
 
     // Any namespace that fits sorts before this one, and so begins it too.
     longest = min(start.common_prefix(namespace).size, namespace.size - 1)
