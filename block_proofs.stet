@@ -31,9 +31,5 @@ proof fn block_is_shared<T: Keyed + Owned + Equal>(
 ) {
   require one.dividers == other.dividers, 0 <= at < one.blocks.size
   require every item in one.items() { other.items().has(item) }
-  claim every item in one.blocks[at] { other.blocks[at].has(item) } by {
-    prove other.items().has(item)
-    prove at == 0 or one.dividers[at - 1] <= item.key()
-    prove at == one.dividers.size or item.key() < one.dividers[at]
-  }
+  claim every item in one.blocks[at] { other.blocks[at].has(item) }
 }

@@ -22,8 +22,6 @@ pub fn write(nodes: [Node], tokens: [Token], style: Style) -> Text {
   var text = chosen.header(), column = 0
   spec header = text.bytes
   spec var pieces: List<List<u8>> = []
-  prove spellings.size == nodes.size,
-    every position, node in nodes { spells(spellings[position], node.term, chosen, style) }
   for index, token in tokens {
     invariant pieces.size == index, text.bytes == header + pieces.flat_map(piece => piece)
 

@@ -28,6 +28,8 @@ pub fn find(nodes: [Node], parents: [Size?]) -> List<Bool> {
   spec var lengths = nodes.map(_ => 0)
   for start in 0..nodes.size {
     invariant lengths.size == nodes.size
+
+    // Each node that's marked so far really does begin a chain.
     invariant every n in 0..nodes.size {
       if is_in_list[n] { is_chain(nodes, parents, n, lengths[n]) }
     }
