@@ -137,11 +137,15 @@ A plain, tagged or typed literal is then written between `"""` and `"""` if its 
 - A long string's line breaks are part of its text. A tool that converts the file's line endings to CR LF, or trims spaces from the ends of its lines, changes that text.
 - Only strings have escapes. In an IRI, a namespace or a base, U+007F to U+009F, U+2028 to U+202E and U+2066 to U+2069 stay bare, so there they can still split a line or change the order in which it's shown.
 - Some readers remove `.` and `..` segments from an IRI, and so take `<http://e.org/a/../b>` for `<http://e.org/b>`. We keep them as they were given. Such a reader may do the same to a namespace, so avoid one like `http://e.org/.` for `http://e.org/.well-known`.
+- Under a base, `<a//b>`, `<onto#>` and `<x?>` are right by RFC 3986, but some resolvers drop the second `/`, the `#` or the `?`.
+- An IRI is never expanded by a style's prefixes. `rdf:type` given as an IRI is written `<rdf:type>`, which is another IRI.
 - We don't check IRIs and language tags against their RFCs (3987 and BCP 47), but only against Turtle's grammar. A strict reader may reject a document with `http://e.org/100%` in it.
 
 Time and memory grow with the number of distinct terms and their length. A million triples with about a million short terms take about a second to add and write, and 550 MB. With three new IRIs in every triple, they take about 6 seconds and 1.5 GB.
 
-A registry of 3,000 prefixes takes about 4 ms to add, and one of 50,000 up to a second. With 3,000, a large graph takes from the same time to under twice as long to write. An IRI takes another search for each place in its last segment where namespaces branch off from it, so a style contrived to branch 100 times along every IRI took about 8 times as long.
+In any order, a registry of 3,000 prefixes takes up to about 2 ms to add, one of 50,000 under a tenth of a second, and one of 400,000 about a second at most. A style cuts its prefixes into blocks by a fixed hash, so names or namespaces that were picked to defeat that hash can take time that grows with the square of their number.
+
+With 3,000 prefixes, a large graph takes from the same time to under twice as long to write. An IRI takes another search for each place in its last segment where namespaces branch off from it, so a style contrived to branch 100 times along every IRI took about 8 times as long.
 
 ## What's proved
 These hold for every graph, style and depth limit, whenever the call returns.
@@ -193,6 +197,7 @@ The tests write generated graphs of up to some hundreds of triples, which mix ch
 - Turning long strings on changes no declaration, order, nesting or list in the finished text.
 - Every Unicode character is written as a slow model says, in both kinds of string.
 - A long string has as few backslashes on its quotation marks as a reader allows. Runs and lists of long strings wrap as a slow model does.
+- 50,000 prefixes take under a second to add, in 25 orders of their names and namespaces, and 400,000 keep that pace (test/loading.stet).
 - 3,000 prefixes make four large graphs less than three times slower to write (test/registry.stet).
 - Fixed examples check what prefixes are called, the sort order, indentation and wrapping.
 - `to_turtle` finishes without a panic, even for a million triples in one long chain, cycle or list (test/large.stet), and for a million long strings or a text of 50 MB (test/long_texts.stet). Indexes are checked at run time.

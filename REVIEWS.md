@@ -1,4 +1,5 @@
 # Reviews
+The owner has settled the six points in the two reviews of 2027-01-08. Hidden controls are now escaped in strings, and a registry loads quickly in any order. The other four stay as they are.
 
 ## 2027-01-08, at 0c3b7ab
 **No bug found.**
