@@ -2,17 +2,12 @@
 
 import codec
 import random
-import turtle { Depth, Graph, Term }
+import turtle { Depth, Term }
+import ./graphs { graph_of }
 import ./layout_rules
 import ./prefix_rules
 import ./reader { Triple, has_label, xsd }
 import ./style_rules { Model }
-
-pub fn graph_of(triples: [Triple]) -> Graph {
-  var graph = Graph.new()
-  for triple in triples { graph.add(triple.subject, triple.predicate, triple.object) }
-  graph
-}
 
 pub fn expect_round_trip(triples: [Triple], depth_limit: Depth = 32, model: Model = Model {}) {
   style = model.style()

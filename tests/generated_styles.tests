@@ -3,7 +3,8 @@
 
 import random { Rng }
 import turtle { Style, Term }
-import ./checks { expect_round_trip, graph_of }
+import ./checks { expect_round_trip }
+import ./graphs { graph_of }
 import ./reader { Triple }
 import ./style_rules { Model }
 

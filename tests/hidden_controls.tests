@@ -1,9 +1,7 @@
 // The characters outside ASCII that can end a line, or change the order in which it's shown.
 
 import turtle { Style }
-import ./long_strings { lines_of, with_objects }
-
-const e = "http://e.org/"
+import ./graphs { e, lines_of, with_objects }
 
 test "hidden controls are escaped, and make no string long" {
   graph = with_objects([:string("a\u{85}b\u{2028}c\u{202e}d")])
@@ -29,7 +27,7 @@ test "their neighbors, joiners, direction marks and characters with like bytes s
 
 test "in a long string, an escaped control ends a run of quotation marks" {
   graph = with_objects([:string("a\n\"\"\u{2028}\"b")])
-  expect lines_of(graph) == [`:a :p """a`, `""\u2028"b""" .`]
+  expect lines_of(graph, Style.new(writes_long_strings: true)) == [`:a :p """a`, `""\u2028"b""" .`]
 }
 
 test "strings sort by their texts, and not by their escapes" {

@@ -2,43 +2,16 @@
 
 import random { Rng }
 import turtle { Graph, Style, Term }
-import ./reader { rdf, xsd }
+import ./graphs { a, add_list, e, lines_of, with_objects }
+import ./reader { xsd }
 
-const e = "http://e.org/"
-const a: Term = :iri("http://e.org/a")
-
-// Returns the lines after the declaration.
-pub fn lines_of(
-  graph: Graph,
-  take style: Style = Style.new(writes_long_strings: true),
-) -> List<Text> {
-  style.add_prefix("", e)
-  text = graph.to_turtle(style: style)
-  statements = text.strip_prefix("@prefix : <{e}> .\n\n")?.strip_suffix("\n")
-  (statements else panic("the document declares one prefix")).split('\n').map(line => "{line}")
-}
-
-pub fn with_objects(objects: [Term]) -> Graph {
-  var graph = Graph.new()
-  for object in objects { graph.add(a, "{e}p", object) }
-  graph
-}
-
-fn add_list(edit graph: Graph, predicate: Str, items: [Term]) {
-  var rest: Term = :iri("{rdf}nil")
-  for index, item in reverse items {
-    cell: Term = :blank("cell{index}")
-    graph.add(cell, "{rdf}first", item)
-    graph.add(cell, "{rdf}rest", rest)
-    rest = cell
-  }
-
-  graph.add(a, predicate, rest)
+fn long_lines_of(graph: Graph) -> List<Text> {
+  lines_of(graph, Style.new(writes_long_strings: true))
 }
 
 test "paragraphs are written on several lines, only if the caller turns that on" {
   graph = with_objects([:tagged("Hourly readings.\n\nSee \"Methods\" below.", "en")])
-  expect lines_of(graph) == [`:a :p """Hourly readings.`, "", `See "Methods" below."""@en .`]
+  expect long_lines_of(graph) == [`:a :p """Hourly readings.`, "", `See "Methods" below."""@en .`]
 
   off = each(Style.new(), Style.new(true), Style.new(false), Style.new(writes_long_strings: false))
   expect lines_of(graph, off) == [`:a :p "Hourly readings.\n\nSee \"Methods\" below."@en .`]
@@ -49,7 +22,7 @@ test "a query in brackets isn't indented, and a string of one line stays as it i
   query = "\nSELECT ?x\n  WHERE \{ }\n"
   graph.add(:blank("shape"), "{e}message", :string(`Say "no" here`))
   graph.add(:blank("shape"), "{e}select", each(:string(query), :typed(query, "{xsd}string")))
-  expect lines_of(graph) == [
+  expect long_lines_of(graph) == [
     `:a :p [`,
     `    :message "Say \"no\" here" ;`,
     `    :select """`,
@@ -63,14 +36,14 @@ test "a query in brackets isn't indented, and a string of one line stays as it i
 test "tabs, carriage returns and backslashes stay escaped, and make no string long" {
   var graph = with_objects([:typed("a\tb\r\nC:\\dir", "{e}t")])
   graph.add(a, "{e}q", :string("a\rb"))
-  expect lines_of(graph) == [`:a :p """a\tb\r`, `C:\\dir"""^^:t ;`, `  :q "a\rb" .`]
+  expect long_lines_of(graph) == [`:a :p """a\tb\r`, `C:\\dir"""^^:t ;`, `  :q "a\rb" .`]
 }
 
 test "brackets and lists stay flat around a long string" {
   var graph = with_objects([:blank("node")])
   graph.add(:blank("node"), "{e}r", :string("a\nb"))
-  add_list(edit graph, "{e}q", [:string("c\nd"), :string("e")])
-  expect lines_of(graph) == [`:a :p [ :r """a`, `b""" ] ;`, `  :q ( """c`, `d""" "e" ) .`]
+  add_list(edit graph, a, "{e}q", [:string("c\nd"), :string("e")])
+  expect long_lines_of(graph) == [`:a :p [ :r """a`, `b""" ] ;`, `  :q ( """c`, `d""" "e" ) .`]
 }
 
 // Returns each way to write the text with some of its quotation marks escaped.
@@ -92,24 +65,24 @@ fn reads_as(spelled: Str, text: Str) -> Bool {
 test "no way to write a text's quotation marks reads back with fewer backslashes" {
   text = `"`.repeat(each(0..=4)) + each("\n", "\n\\") + `"`.repeat(each(0..=7)) + each("", "a")
   graph = with_objects([:string(text)])
-  spelled = lines_of(graph).join("\n").trim_prefix(":a :p ").trim_suffix(" .")
+  spelled = long_lines_of(graph).join("\n").trim_prefix(":a :p ").trim_suffix(" .")
   legal = ways_to_write(text).map(way => `"""` + way + `"""`).filter(way => reads_as(way, text))
   expect legal.has(spelled) and legal.all(way => way.size >= spelled.size)
 }
 
 test "what follows a long string is measured on its last line" {
   (fits, spills) = ("b".repeat(90), "b".repeat(91))
-  expect lines_of(with_objects([:string("a\n{fits}"), :string("c")]))
+  expect long_lines_of(with_objects([:string("a\n{fits}"), :string("c")]))
     == [`:a :p """a`, fits + `""", "c" .`]
-  expect lines_of(with_objects([:string("a\n{spills}"), :string("c")]))
+  expect long_lines_of(with_objects([:string("a\n{spills}"), :string("c")]))
     == [`:a :p """a`, spills + `""",`, `    "c" .`]
 }
 
 test "whether a long string fits goes by its first line" {
   (fits, spills, last) = ("b".repeat(86), "b".repeat(87), "c".repeat(120))
-  expect lines_of(with_objects([:string("a"), :string("{fits}\n{last}")]))
+  expect long_lines_of(with_objects([:string("a"), :string("{fits}\n{last}")]))
     == [`:a :p "a", """` + fits, last + `""" .`]
-  expect lines_of(with_objects([:string("a"), :string("{spills}\n{last}")]))
+  expect long_lines_of(with_objects([:string("a"), :string("{spills}\n{last}")]))
     == [`:a :p "a",`, `    """` + spills, last + `""" .`]
 }
 
@@ -147,8 +120,8 @@ test "a list of plain, tagged and typed texts wraps as the model does" (seed: u6
     pieces.push(quoted + suffix + if number == 39 { " ) ." } else { "" })
   }
 
-  add_list(edit graph, "{e}p", items)
-  expect lines_of(graph) == wrapped(":a :p (", pieces)
+  add_list(edit graph, a, "{e}p", items)
+  expect long_lines_of(graph) == wrapped(":a :p (", pieces)
 }
 
 test "a run of texts, some of them in brackets, wraps as the model does" (seed: u64) {
@@ -167,5 +140,5 @@ test "a run of texts, some of them in brackets, wraps as the model does" (seed: 
   }
 
   // The first object stays beside its predicate, however wide it is.
-  expect lines_of(graph) == wrapped(":a :p {pieces[0]}", pieces[1..])
+  expect long_lines_of(graph) == wrapped(":a :p {pieces[0]}", pieces[1..])
 }

@@ -3,8 +3,9 @@
 
 import random { Rng }
 import turtle { Depth, Term }
-import ./checks { expect_round_trip, graph_of }
+import ./checks { expect_round_trip }
 import ./generated_styles { style_for }
+import ./graphs { graph_of }
 import ./reader { Document, Triple, rdf, xsd }
 import ./style_rules { Model }
 

@@ -1,27 +1,12 @@
 // Fixed examples of odd terms, and of rules that only meet in an odd document.
 
-import turtle { Term }
-import ./checks { graph_of }
-import ./reader { Triple, rdf, xsd }
+import turtle { Graph }
+import ./graphs { a, add_list, e, one_triple, p, with_objects }
+import ./reader { rdf, xsd }
 import ./style_rules { Model }
 
-const e = "http://e.org/"
-const a: Term = :iri("http://e.org/a")
-
-fn facts(objects: [Term]) -> List<Triple> {
-  objects.map(object => Triple { subject: a, predicate: "{e}p", object })
-}
-
-fn under(namespace: Str, subject: Str, predicate: Str, object: Str) -> Triple {
-  Triple {
-    subject: :iri(namespace + subject),
-    predicate: namespace + predicate,
-    object: :iri(namespace + object),
-  }
-}
-
 test "objects are sorted by kind, then by tag or datatype, and then by their bytes" {
-  graph = graph_of(facts([
+  graph = with_objects([
     :typed("2", "{xsd}integer"),
     :typed("10", "{xsd}integer"),
     :typed("z", "{e}t"),
@@ -31,7 +16,7 @@ test "objects are sorted by kind, then by tag or datatype, and then by their byt
     :blank("node"),
     :iri("{e}z"),
     :iri("{rdf}type"),
-  ]))
+  ])
 
   expect graph.to_turtle(style: Model { prefixes: [("", e), ("rdf", rdf)] }.style()) == """
     @prefix : <http://e.org/> .
@@ -44,8 +29,7 @@ test "objects are sorted by kind, then by tag or datatype, and then by their byt
 
 test "an IRI that looks like a prefixed name isn't expanded" {
   style = Model { prefixes: [("", e), ("rdf", rdf), ("xsd", xsd)] }.style()
-  graph =
-    graph_of([Triple { subject: a, predicate: "rdf:type", object: :typed("1", "xsd:integer") }])
+  graph = with_objects([:typed("1", "xsd:integer")], predicate: "rdf:type")
   expect graph.to_turtle(style: style) == """
     @prefix : <http://e.org/> .
 
@@ -55,7 +39,7 @@ test "an IRI that looks like a prefixed name isn't expanded" {
 }
 
 test "an empty fragment, query or segment is kept under a base" {
-  graph = graph_of([under(e, "onto#", "x?", "a//b")])
+  graph = one_triple(e, "onto#", "x?", "a//b")
   expect graph.to_turtle(style: Model { base: e }.style()) == """
     @base <http://e.org/> .
 
@@ -66,7 +50,7 @@ test "an empty fragment, query or segment is kept under a base" {
 
 test "a namespace that ends in a dot segment is used like any other" {
   style = Model { prefixes: [("", e), ("dot", "{e}.")] }.style()
-  expect graph_of(facts([:iri("{e}.well-known")])).to_turtle(style: style) == """
+  expect with_objects([:iri("{e}.well-known")]).to_turtle(style: style) == """
     @prefix : <http://e.org/> .
     @prefix dot: <http://e.org/.> .
 
@@ -76,7 +60,7 @@ test "a namespace that ends in a dot segment is used like any other" {
 }
 
 test "a user name counts as part of the host when a prefix is named" {
-  expect graph_of([under("http://ann@example.org/", "a", "b", "c")]).to_turtle() == """
+  expect one_triple("http://ann@example.org/", "a", "b", "c").to_turtle() == """
     @prefix ann: <http://ann@example.org/> .
 
     ann:a ann:b ann:c .
@@ -85,12 +69,12 @@ test "a user name counts as part of the host when a prefix is named" {
 }
 
 test "IRIs, tags and typed texts only have to fit Turtle's grammar" {
-  graph = graph_of(facts([
+  graph = with_objects([
     :iri("{e}100%"),
     :iri("{e}a#b#c"),
     :tagged("x", "abcdefghijkl"),
     :typed("ten", "{xsd}integer"),
-  ]))
+  ])
 
   expect graph.to_turtle(style: Model { prefixes: [("", e)] }.style()) == """
     @prefix : <http://e.org/> .
@@ -102,9 +86,8 @@ test "IRIs, tags and typed texts only have to fit Turtle's grammar" {
 }
 
 test "a cell that's too deep is written out in the style, and an unused base isn't declared" {
-  var graph = graph_of(facts([:blank("c1")]))
-  graph.add(:blank("c1"), "{rdf}first", :string("x\ny"))
-  graph.add(:blank("c1"), "{rdf}rest", :iri("{rdf}nil"))
+  var graph = Graph.new()
+  add_list(edit graph, a, p, [:string("x\ny")])
   model = Model {
     prefixes: [("", e), ("r", rdf)],
     base: "http://www.w3.org/",

@@ -1,7 +1,8 @@
 // Writes generated graphs, and reads them back.
 
 import turtle { Style, Term }
-import ./checks { expect_round_trip, graph_of }
+import ./checks { expect_round_trip }
+import ./graphs { graph_of }
 import ./reader { Triple, rdf, xsd }
 import ./style_rules { Model }
 

@@ -1,7 +1,8 @@
 // How anonymous nodes are laid out.
 
-import turtle { Depth, Term }
-import ./checks { graph_of, states_exactly }
+import turtle { Depth, Graph, Term }
+import ./checks { states_exactly }
+import ./graphs { add_list, graph_of, with_objects }
 import ./reader { Triple, rdf, xsd }
 
 // Writes triples such as "s p _a", where a name that begins with _ is an anonymous node. The result
@@ -155,9 +156,7 @@ test "a list with a nested item has a line for each" {
 test "a run of objects moves to a new line rather than pass 100 characters" {
   for (size, separator) in [(78, " "), (79, "\n    ")] {
     long = "é".repeat(size)
-    objects: List<Term> = [:string("a"), :string(long)]
-    graph =
-      graph_of(objects.map(object => Triple { subject: :iri("e:s"), predicate: "e:pp", object }))
+    graph = with_objects([:string("a"), :string(long)], term("s"), iri("pp"))
     expect graph.to_turtle() == "<e:s> <e:pp> \"a\",{separator}\"{long}\" .\n"
   }
 }
@@ -165,23 +164,18 @@ test "a run of objects moves to a new line rather than pass 100 characters" {
 test "brackets count toward a line's 100 characters" {
   for (size, separator) in [(78, " "), (79, "\n    ")] {
     long = "e:" + "x".repeat(size)
-    expect with_objects([:iri(long), :blank("a")]) == "<e:s> <e:p> <{long}>,{separator}[] .\n"
-    expect with_objects([:blank("a"), :string(long)]) == "<e:s> <e:p> [],{separator}\"{long}\" .\n"
-  }
-}
+    last = with_objects([:iri(long), :blank("a")], term("s"), iri("p"))
+    expect last.to_turtle() == "<e:s> <e:p> <{long}>,{separator}[] .\n"
 
-fn with_objects(objects: [Term]) -> Text {
-  graph_of(objects.map(object => Triple { subject: :iri("e:s"), predicate: "e:p", object }))
-    .to_turtle()
+    first = with_objects([:blank("a"), :string(long)], term("s"), iri("p"))
+    expect first.to_turtle() == "<e:s> <e:p> [],{separator}\"{long}\" .\n"
+  }
 }
 
 test "a long list fills its lines" {
-  var graph = graph_of([Triple { subject: term("s"), predicate: iri("p"), object: term("_1000") }])
-  for n in 1000..1040 {
-    graph.add(term("_{n}"), iri("first"), :typed("{n}", xsd + "integer"))
-    graph.add(term("_{n}"), iri("rest"), term(if n < 1039 { "_{n + 1}" } else { "nil" }))
-  }
-
+  var graph = Graph.new()
+  numbers = List.filled_by(40, n => Term.typed("{1000 + n}", xsd + "integer"))
+  add_list(edit graph, term("s"), iri("p"), numbers)
   expect graph.to_turtle() == """
     <e:s> <e:p> ( 1000 1001 1002 1003 1004 1005 1006 1007 1008 1009 1010 1011 1012 1013 1014 1015 1016
         1017 1018 1019 1020 1021 1022 1023 1024 1025 1026 1027 1028 1029 1030 1031 1032 1033 1034 1035

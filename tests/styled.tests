@@ -1,21 +1,11 @@
 // Fixed examples of documents in a caller's style.
 
 import turtle { Graph, Style, Term }
+import ./graphs { add_list, one_triple, with_objects }
 import ./reader { rdf, xsd }
+import ./style_rules { Model }
 
 const book = "http://example.org/book/"
-
-fn style_of(prefixes: [(Str, Str)], invents_prefixes: Bool = true) -> Style {
-  var style = Style.new(invents_prefixes)
-  for (name, namespace) in prefixes { style.add_prefix(name, namespace) }
-  style
-}
-
-fn one_triple(namespace: Str, subject: Str, predicate: Str, object: Str) -> Graph {
-  var graph = Graph.new()
-  graph.add(:iri(namespace + subject), namespace + predicate, :iri(namespace + object))
-  graph
-}
 
 fn spelling(iri: Str, style: Style) -> Text {
   var graph = Graph.new()
@@ -26,7 +16,7 @@ fn spelling(iri: Str, style: Style) -> Text {
 
 test "Wikidata's prefixes are used, and those that only shorthands stand for aren't declared" {
   (wd, wdt) = ("http://www.wikidata.org/entity/", "http://www.wikidata.org/prop/direct/")
-  var style = style_of([("wd", wd), ("wdt", wdt), ("rdf", rdf), ("xsd", xsd)])
+  var style = Model { prefixes: [("wd", wd), ("wdt", wdt), ("rdf", rdf), ("xsd", xsd)] }.style()
   if each(false, true) { style.set_base("https://e.org/") }
   var graph = Graph.new()
   expect graph.to_turtle(style: style) == ""
@@ -44,25 +34,21 @@ test "Wikidata's prefixes are used, and those that only shorthands stand for are
 }
 
 test "shorthands stay, and their IRIs take a prefix only where they're spelled out" {
-  style = style_of([("r", rdf), ("x", xsd)])
-  var graph = Graph.new()
+  style = Model { prefixes: [("r", rdf), ("x", xsd)] }.style()
   objects: List<Term> = [
     :iri("{rdf}nil"),
-    :blank("cell"),
     :typed("s", "{xsd}string"),
     :typed("true", "{xsd}boolean"),
   ]
-
-  for object in objects { graph.add(:iri("e:s"), "{rdf}type", object) }
-  graph.add(:blank("cell"), "{rdf}first", :typed("1.5", "{xsd}decimal"))
-  graph.add(:blank("cell"), "{rdf}rest", :iri("{rdf}nil"))
+  var graph = with_objects(objects, :iri("e:s"), "{rdf}type")
+  add_list(edit graph, :iri("e:s"), "{rdf}type", [:typed("1.5", "{xsd}decimal")])
   expect graph.to_turtle(style: style) == "<e:s> a (), ( 1.5 ), \"s\", true .\n"
   expect spelling("{rdf}nil", style) == "r:nil" and spelling("{rdf}type", style) == "r:type"
 }
 
 test "the longest namespace that leaves a legal local name, or nothing, is used" {
   obo = "http://purl.obolibrary.org/obo/"
-  style = style_of([("obo", obo), ("GO", "{obo}GO_"), ("", "http://e.org/v#")])
+  style = Model { prefixes: [("obo", obo), ("GO", "{obo}GO_"), ("", "http://e.org/v#")] }.style()
   var graph = Graph.new()
   for local in ["GO_0008150", "GO_-1", "GO_(x)"] {
     graph.add(:iri("http://e.org/v#"), "{obo}RO_1", :iri(obo + local))
@@ -79,7 +65,8 @@ test "the longest namespace that leaves a legal local name, or nothing, is used"
 }
 
 fn with_odd_namespaces(iri: Str) -> Text {
-  spelling(iri, style_of([("u", "urn:"), ("h", "http://e."), ("p", "urn:%"), ("é", "urn:é")]))
+  model = Model { prefixes: [("u", "urn:"), ("h", "http://e."), ("p", "urn:%"), ("é", "urn:é")] }
+  spelling(iri, model.style())
 }
 
 test with_odd_namespaces {
@@ -98,16 +85,16 @@ test with_odd_namespaces {
 }
 
 test "an invented prefix passes over the caller's names, and can be turned off" {
-  given = [("book", "http://one.example/"), ("book2", "http://two.example/")]
+  prefixes: List<(Text, Text)> = [("book", "http://one.example/"), ("book2", "http://two.example/")]
   graph = one_triple(book, "a", "b", "c")
-  expect graph.to_turtle(style: style_of(given)) == """
+  expect graph.to_turtle(style: Model { prefixes }.style()) == """
     @prefix book3: <http://example.org/book/> .
 
     book3:a book3:b book3:c .
 
     """
 
-  expect graph.to_turtle(style: style_of(given, invents_prefixes: false))
+  expect graph.to_turtle(style: Model { prefixes, invents_prefixes: false }.style())
     == "<{book}a> <{book}b> <{book}c> .\n"
 }
 
@@ -119,7 +106,7 @@ test "an invented prefix takes the lowest free number, even if its name is custo
     }
   }
 
-  style = style_of([("Book", "a:"), ("foaf", "b:"), ("book2", "c:")])
+  style = Model { prefixes: [("Book", "a:"), ("foaf", "b:"), ("book2", "c:")] }.style()
   expect graph.to_turtle(style: style).cut_text("\n\n").0 == """
     @prefix book: <http://a.example/book/> .
     @prefix book2: <c:> .
@@ -129,7 +116,8 @@ test "an invented prefix takes the lowest free number, even if its name is custo
 }
 
 test "only the uses that the caller's prefixes leave count toward an invented one" {
-  expect one_triple(book, "n1", "p", "n2").to_turtle(style: style_of([("n", "{book}n")])) == """
+  style = Model { prefixes: [("n", "{book}n")] }.style()
+  expect one_triple(book, "n1", "p", "n2").to_turtle(style: style) == """
     @prefix n: <http://example.org/book/n> .
 
     n:1 <http://example.org/book/p> n:2 .
@@ -162,7 +150,7 @@ test under_base {
 
 test "a prefix comes before the base, and a base that ends in a name takes no more of a path" {
   pizza = "https://e.org/pizza"
-  var style = style_of([("p", "{pizza}#")]), graph = Graph.new()
+  var style = Model { prefixes: [("p", "{pizza}#")] }.style(), graph = Graph.new()
   style.set_base(pizza)
   for rest in ["#a(b)", "/1", "s"] { graph.add(:iri(pizza), "{pizza}#has", :iri(pizza + rest)) }
   graph.add(:iri(pizza), "{pizza}#has", :typed("x", "{pizza}#t"))
@@ -176,7 +164,8 @@ test "a prefix comes before the base, and a base that ends in a name takes no mo
 }
 
 test "the base comes before an invented prefix" {
-  var style = style_of([("book", "http://one.example/"), ("book2", "http://two.example/")])
+  var style =
+    Model { prefixes: [("book", "http://one.example/"), ("book2", "http://two.example/")] }.style()
   style.set_base("http://example.org/")
   expect one_triple(book, "a", "b", "c").to_turtle(style: style) == """
     @base <http://example.org/> .
