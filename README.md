@@ -197,7 +197,7 @@ The tests write generated graphs of up to some hundreds of triples, which mix ch
 - Turning long strings on changes no declaration, order, nesting or list in the finished text.
 - Every Unicode character is written as a slow model says, in both kinds of string.
 - A long string has as few backslashes on its quotation marks as a reader allows. Runs and lists of long strings wrap as a slow model does.
-- 50,000 prefixes take under a second to add, in 25 orders of their names and namespaces, and 400,000 keep that pace (test/loading.stet).
-- 3,000 prefixes make four large graphs less than three times slower to write (test/registry.stet).
+- 50,000 prefixes take under a second to add, in 25 orders of their names and namespaces, and 400,000 keep that pace (test/registry_loading.stet).
+- 3,000 prefixes make four large graphs less than three times slower to write (test/registry_writing.stet).
 - Fixed examples check what prefixes are called, the sort order, indentation and wrapping.
 - `to_turtle` finishes without a panic, even for a million triples in one long chain, cycle or list (test/large.stet), and for a million long strings or a text of 50 MB (test/long_texts.stet). Indexes are checked at run time.
