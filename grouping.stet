@@ -2,6 +2,13 @@
 
 import ./terms { Term, rdf_first, rdf_rest, rdf_type }
 
+// A triple as a graph stores it, with a number in place of each term.
+pub data NumberedTriple { subject: Size, predicate: Size, object: Size }
+
+pub fn NumberedTriple.new(subject: Size, predicate: Size, object: Size) -> NumberedTriple {
+  NumberedTriple { subject, predicate, object }
+}
+
 // A triple without its subject. Both numbers are positions in the list of nodes.
 pub data Fact { predicate: Size, object: Size }
 
@@ -9,7 +16,7 @@ pub data Fact { predicate: Size, object: Size }
 pub data Node { term: Term, facts: List<Fact> = [] }
 
 // Returns a node for each term. The nodes are sorted, and so are the facts of each.
-pub fn by_subject(numbers: Map<Term, Size>, triples: Set<(Size, Size, Size)>) -> List<Node> {
+pub fn by_subject(numbers: Map<Term, Size>, triples: Set<NumberedTriple>) -> List<Node> {
   proved require is_numbering(numbers), are_numbered(triples, numbers.size)
   claim has_each_term_once(result, numbers)
   claim is_well_formed(result), terms_are_in_order(result)
@@ -72,7 +79,7 @@ fn add_nodes(edit nodes: List<Node>, numbers: Map<Term, Size>) -> List<Size> {
   positions
 }
 
-fn add_facts(edit nodes: List<Node>, triples: Set<(Size, Size, Size)>, positions: [Size]) {
+fn add_facts(edit nodes: List<Node>, triples: Set<NumberedTriple>, positions: [Size]) {
   proved require nodes.size == positions.size,
     is_shuffle(positions),
     are_numbered(triples, nodes.size)
@@ -82,25 +89,26 @@ fn add_facts(edit nodes: List<Node>, triples: Set<(Size, Size, Size)>, positions
   claim every s in 0..nodes.size {
     every p in 0..nodes.size {
       every o in 0..nodes.size {
-        is_fact(nodes, positions[s], positions[p], positions[o]) == triples.has((s, p, o))
+        is_fact(nodes, positions[s], positions[p], positions[o])
+          == triples.has(NumberedTriple(s, p, o))
       }
     }
   }
 
-  for (subject, predicate, object) in triples {
+  for triple in triples {
     invariant has_same_terms(nodes, old nodes), facts_are_in_range(nodes)
     invariant every node in nodes { node.facts.all_distinct(fact => fact) }
     invariant every s in 0..nodes.size {
       every p in 0..nodes.size {
         every o in 0..nodes.size {
           is_fact(nodes, positions[s], positions[p], positions[o])
-            == (triples.has((s, p, o)) and not _rest.has((s, p, o)))
+            == (triples.has(NumberedTriple(s, p, o)) and not _rest.has(NumberedTriple(s, p, o)))
         }
       }
     }
 
-    fact = Fact { predicate: positions[predicate], object: positions[object] }
-    nodes[positions[subject]].facts.push(fact)
+    fact = Fact { predicate: positions[triple.predicate], object: positions[triple.object] }
+    nodes[positions[triple.subject]].facts.push(fact)
   }
 }
 
@@ -127,9 +135,9 @@ pub spec fn is_numbering(numbers: Map<Term, Size>) -> Bool {
   every term, number in numbers { numbers.position(term) == number }
 }
 
-pub spec fn are_numbered(triples: Set<(Size, Size, Size)>, term_count: Int) -> Bool {
+pub spec fn are_numbered(triples: Set<NumberedTriple>, term_count: Int) -> Bool {
   every triple in triples {
-    triple.0 < term_count and triple.1 < term_count and triple.2 < term_count
+    triple.subject < term_count and triple.predicate < term_count and triple.object < term_count
   }
 }
 
@@ -165,7 +173,7 @@ pub spec fn terms_are_distinct(nodes: [Node]) -> Bool {
 pub spec fn has_just_these_facts(
   nodes: [Node],
   numbers: Map<Term, Size>,
-  triples: Set<(Size, Size, Size)>,
+  triples: Set<NumberedTriple>,
 ) -> Bool {
   every s in 0..nodes.size {
     every p in 0..nodes.size {
@@ -173,7 +181,7 @@ pub spec fn has_just_these_facts(
         numbers.get(nodes[s].term) is some(subject)
           and numbers.get(nodes[p].term) is some(predicate)
           and numbers.get(nodes[o].term) is some(object)
-          and is_fact(nodes, s, p, o) == triples.has((subject, predicate, object))
+          and is_fact(nodes, s, p, o) == triples.has(NumberedTriple { subject, predicate, object })
       }
     }
   }

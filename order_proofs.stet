@@ -27,14 +27,6 @@ pub spec fn Graph.has_same_triples(self, other: Graph) -> Bool {
   }
 }
 
-// Each node's term is in some triple, and the nodes and their facts are in a strict order.
-spec fn Graph.is_sorted_as(self, nodes: [Node]) -> Bool {
-  @is_grouped_as(nodes)
-    and grouping.is_well_formed(nodes)
-    and grouping.terms_are_in_order(nodes)
-    and every node in nodes { @numbers.has(node.term) }
-}
-
 proof fn nodes_are_the_same(one: Graph, other: Graph, nodes: [Node], others: [Node]) {
   require one.has_same_triples(other), one.is_sorted_as(nodes), other.is_sorted_as(others)
   claim identical(nodes, others)
@@ -82,7 +74,7 @@ proof fn term_is_shared(one: Graph, other: Graph, others: [Node], term: Term) {
       any twin in others { twin.term == term }
     }
   } by {
-    prove entries[triple.1].key is :iri(predicate)
-      and one.has(entries[triple.0].key, predicate, entries[triple.2].key)
+    prove entries[triple.predicate].key is :iri(predicate)
+      and one.has(entries[triple.subject].key, predicate, entries[triple.object].key)
   }
 }

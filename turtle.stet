@@ -5,7 +5,7 @@ pub module
 part order_proofs
 
 import ./document
-import ./grouping { Node }
+import ./grouping { Node, NumberedTriple }
 import ./lists
 import ./nesting { Layout }
 import ./outline { Token }
@@ -20,17 +20,14 @@ pub type Style = styles.Style
 pub type StyleProblem = styles.StyleProblem
 
 // A set of triples. Each distinct term is stored once, and a triple holds its terms' numbers.
-pub type Graph { numbers: Map<Term, Size>, triples: Set<(Size, Size, Size)> }
-  claim every term, number in @numbers { @numbers.position(term) == number }
-  claim every triple in @triples {
-    triple.0 < @numbers.size and triple.1 < @numbers.size and triple.2 < @numbers.size
-  }
+pub type Graph { numbers: Map<Term, Size>, triples: Set<NumberedTriple> }
+  claim grouping.is_numbering(@numbers), grouping.are_numbered(@triples, @numbers.size)
 
   // It holds only what Turtle can state.
   claim every term, _ in @numbers { terms.is_canonical(term) and terms.can_be_written(term) }
   claim every triple in @triples {
-    not @numbers.entry_list()[triple.0].key.is_literal()
-      and @numbers.entry_list()[triple.1].key is :iri(_)
+    not @numbers.entry_list()[triple.subject].key.is_literal()
+      and @numbers.entry_list()[triple.predicate].key is :iri(_)
   }
 
   // It has no term that's in no triple.
@@ -54,7 +51,7 @@ pub fn Graph.has(self, subject: Term, predicate: Str, object: Term) -> Bool {
   subject_number = @numbers.get(subject) else return false
   predicate_number = @numbers.get(:iri(predicate)) else return false
   object_number = @numbers.get(canonical(object)) else return false
-  @triples.has((subject_number, predicate_number, object_number))
+  @triples.has(NumberedTriple(subject_number, predicate_number, object_number))
 }
 
 // Adds a triple, unless the graph has it already. The predicate is an IRI. If Turtle can't state
@@ -89,7 +86,7 @@ pub fn Graph.add(edit self, subject: Term, predicate: Str, object: Term) fails P
     }
   }
 
-  @triples.add((subject_number, predicate_number, object_number))
+  @triples.add(NumberedTriple(subject_number, predicate_number, object_number))
 }
 
 // Returns the graph as a Turtle document, with the style's prefixes and base. The order in which
@@ -115,8 +112,7 @@ pub fn Graph.to_turtle(self, depth_limit: Depth = 32, style: Style = Style.new()
 }
 
 fn Graph.nodes(self) -> List<Node> {
-  claim @is_grouped_as(result), grouping.is_well_formed(result), @is_sorted_as(result)
-  claim grouping.terms_fit_their_places(result)
+  claim @is_sorted_as(result), grouping.terms_fit_their_places(result)
   claim every node in result { terms.can_be_written(node.term) }
 
   nodes = grouping.by_subject(@numbers, @triples)
@@ -157,6 +153,14 @@ spec fn is_well_laid_out(stages: Stages, depth_limit: Int) -> Bool {
     and every node in reader.unnamed { node.depth <= depth_limit }
 }
 
+// Each node's term is in some triple, and the nodes and their facts are in a strict order.
+spec fn Graph.is_sorted_as(self, nodes: [Node]) -> Bool {
+  @is_grouped_as(nodes)
+    and grouping.is_well_formed(nodes)
+    and grouping.terms_are_in_order(nodes)
+    and every node in nodes { @numbers.has(node.term) }
+}
+
 // Each term has one node, and the nodes' facts are just the graph's triples.
 spec fn Graph.is_grouped_as(self, nodes: [Node]) -> Bool {
   grouping.terms_are_distinct(nodes)
@@ -182,6 +186,6 @@ spec fn Graph.has_nodes_in(self, nodes: [Node]) -> Bool {
   }
 }
 
-spec fn mentions(triple: (Size, Size, Size), number: Int) -> Bool {
-  triple.0 == number or triple.1 == number or triple.2 == number
+spec fn mentions(triple: NumberedTriple, number: Int) -> Bool {
+  triple.subject == number or triple.predicate == number or triple.object == number
 }
