@@ -16,20 +16,23 @@ pub data Layout {
   // Whether each node is a cell of a list that's written in parentheses.
   is_in_list: List<Bool>,
   // How many brackets and lists each node is inside, counting its own.
-  depths: ProofOnly<Levels>,
+  depths: ProofOnly<List<Int>>,
 }
 
 pub fn plan(nodes: [Node], depth_limit: Depth) -> Layout {
   proved require grouping.is_well_formed(nodes)
   claim is_sound(nodes, result)
   claim lists.are_just_the_chains(nodes, result.parents, result.is_in_list)
-  claim every depth in result.depths.of { depth <= depth_limit }
+  claim every depth in result.depths { depth <= depth_limit }
 
   var candidates = sole_referrers(nodes)
   proof referrers_are_sole(nodes, candidates)
+
+  // The lists are found twice, since they decide where a cycle is cut, and a cut can shorten them.
+  is_in_uncut_list = lists.find(nodes, candidates)
+  cut_cycles(nodes, is_in_uncut_list, edit candidates)
   may_be_in_list = lists.find(nodes, candidates)
-  cut_cycles(nodes, may_be_in_list, edit candidates)
-  nest_from_top(nodes, candidates, depth_limit)
+  nest_from_top(nodes, candidates, may_be_in_list, depth_limit)
 }
 
 // For each anonymous node that's the object of exactly one triple, returns that triple's subject.
@@ -69,7 +72,7 @@ fn sole_referrers(nodes: [Node]) -> List<Size?> {
 }
 
 // Moves one node of each cycle to the top level, where the others can nest inside it.
-fn cut_cycles(nodes: [Node], may_be_in_list: [Bool], edit parents: List<Size?>) {
+fn cut_cycles(nodes: [Node], is_in_uncut_list: [Bool], edit parents: List<Size?>) {
   claim parents.size == (old parents).size
   claim every position, parent in parents { parent is none or parent == (old parents)[position] }
 
@@ -83,18 +86,18 @@ fn cut_cycles(nodes: [Node], may_be_in_list: [Bool], edit parents: List<Size?>) 
     }
 
     if walks[at] == start {
-      parents[best_to_label(nodes, may_be_in_list, parents, at)] = none
+      parents[best_to_label(nodes, is_in_uncut_list, parents, at)] = none
     }
   }
 }
 
 // Picks a node of the cycle that `start` is on: the first of those whose label spoils the least.
-fn best_to_label(nodes: [Node], may_be_in_list: [Bool], parents: [Size?], start: Size) -> Size {
+fn best_to_label(nodes: [Node], is_in_uncut_list: [Bool], parents: [Size?], start: Size) -> Size {
   var best = (Int(Role.later_cell), start), at = start
   loop {
     parent = parents[at] else panic("each node of a cycle has a parent")
-    rank = (Int(role_of(nodes, may_be_in_list, at, parent)), at)
-    if rank < best { best = rank }
+    choice = (Int(role_of(nodes, is_in_uncut_list, at, parent)), at)
+    if choice < best { best = choice }
     if parent == start { return best.1 }
     at = parent
   }
@@ -104,94 +107,62 @@ fn best_to_label(nodes: [Node], may_be_in_list: [Bool], parents: [Size?], start:
 // all the cells before it.
 type Role = plain | cell_of_no_list | first_cell | later_cell
 
-fn role_of(nodes: [Node], may_be_in_list: [Bool], position: Size, parent: Size) -> Role {
+fn role_of(nodes: [Node], is_in_uncut_list: [Bool], position: Size, parent: Size) -> Role {
   if lists.cell_at(nodes, position) is none { return :plain }
-  if not may_be_in_list[position] { return :cell_of_no_list }
-  continues_list = may_be_in_list[parent] and lists.cell_at(nodes, parent)?.rest == position
+  if not is_in_uncut_list[position] { return :cell_of_no_list }
+  continues_list = is_in_uncut_list[parent] and lists.cell_at(nodes, parent)?.rest == position
   if continues_list { :later_cell } else { :first_cell }
 }
 
 // Works down from the top level, and nests each candidate unless it would be too deep. One that
 // would be goes to the top level, and its own candidates nest inside it there.
-fn nest_from_top(nodes: [Node], candidates: [Size?], depth_limit: Depth) -> Layout {
-  require candidates.size == nodes.size
-  proved require grouping.is_well_formed(nodes), are_sole_referrers(nodes, candidates)
-  claim result.parents.size == nodes.size
-  claim every child, parent in result.parents {
-    if parent is some(subject) {
-      candidates[child] == subject and refers_to(nodes, subject, child)
-    }
-  }
-
-  claim has_no_cycle(result.parents)
+fn nest_from_top(
+  nodes: [Node],
+  candidates: [Size?],
+  may_be_in_list: [Bool],
+  depth_limit: Depth,
+) -> Layout {
+  proved require are_candidates(nodes, candidates, may_be_in_list)
+  claim nests_only_candidates(nodes, candidates, result.parents), has_no_cycle(result.parents)
   claim lists.are_sound(nodes, result.parents, result.is_in_list)
   claim lists.are_just_the_chains(nodes, result.parents, result.is_in_list)
-  claim are_depths(nodes, result.parents, result.is_in_list, result.depths.of)
-  claim every depth in result.depths.of { depth <= depth_limit }
+  claim are_depths(nodes, result.parents, result.is_in_list, result.depths)
+  claim every depth in result.depths { depth <= depth_limit }
 
-  may_be_in_list = lists.find(nodes, candidates)
   var parents = List<Size?>.filled(nodes.size, none)
   var is_placed = candidates.map(candidate => candidate is none), pending = List<(Size, Depth)>()
   for position in 0..nodes.size {
     if is_placed[position] { pending.push((position, 0)) }
   }
 
-  spec var levels = nodes.map(_ => 0)
-  spec var depths = nodes.map(_ => 0)
+  spec var ranks = nodes.map(_ => 0), depths = nodes.map(_ => 0)
   while pending.pop() is some((parent, parent_depth)) {
     invariant is_placed_from_top(nodes, candidates, parents, is_placed)
-    invariant every entry in pending {
-      entry.0 < nodes.size and is_placed[entry.0] and depths[entry.0] == entry.1
-    }
-
-    invariant every n in 0..nodes.size {
-      if loose_rest(nodes, parents, may_be_in_list, n) is some(rest) {
-        not is_placed[rest] and any entry in pending { entry.0 == n }
-      }
-    }
+    invariant are_placed_at(pending, is_placed, depths)
+    invariant loose_cells_wait(nodes, parents, may_be_in_list, is_placed, pending, none)
 
     for _index, fact in nodes[parent].facts {
-      invariant levels.size == nodes.size and rises(parents, levels)
-      invariant are_depths(nodes, parents, may_be_in_list, depths)
-      invariant every n in 0..nodes.size { depths[n] <= depth_limit }
-      invariant is_placed_from_top(nodes, candidates, parents, is_placed)
-      invariant is_placed[parent] and depths[parent] == parent_depth
-      invariant every entry in pending {
-        entry.0 < nodes.size and is_placed[entry.0] and depths[entry.0] == entry.1
-      }
+      // A cell's rdf:rest is its second fact, so until then it waits as the pending nodes do.
+      spec unfinished = if _index < 2 { parent } else { none }
 
-      invariant every n in 0..nodes.size {
-        if loose_rest(nodes, parents, may_be_in_list, n) is some(rest) {
-          not is_placed[rest]
-            and if n == parent {
-              _index < 2
-            } else {
-              any entry in pending { entry.0 == n }
-            }
-        }
-      }
+      invariant is_placed_from_top(nodes, candidates, parents, is_placed), rises(parents, ranks)
+      invariant are_placed_at(pending + [(parent, parent_depth)], is_placed, depths)
+      invariant loose_cells_wait(nodes, parents, may_be_in_list, is_placed, pending, unfinished)
+      invariant are_depths(nodes, parents, may_be_in_list, depths)
+      invariant every depth in depths { depth <= depth_limit }
 
       child = fact.object
       if is_placed[child] { continue }
       is_placed[child] = true
 
       // All the cells of a list share one pair of parentheses, however long it is.
-      continues_list = may_be_in_list[parent]
-        and parents[parent] is not none
-        and nodes[fact.predicate].term.is_iri(rdf_rest)
-      prove candidates[child] == parent
-      prove every n in 0..nodes.size {
-        if lists.rest_of(nodes, n) == child { n == parent }
-      }
-
-      prove continues_list
-        == (may_be_in_list[parent]
-          and parents[parent] is not none
-          and lists.rest_of(nodes, parent) == child)
+      is_cell = may_be_in_list[parent] and parents[parent] is not none
+      continues_list = is_cell and nodes[fact.predicate].term.is_iri(rdf_rest)
+      proof only_its_cell_leads_to(nodes, candidates, may_be_in_list, parent, _index)
       depth = if continues_list { parent_depth } else { parent_depth + 1 }
       if depth <= depth_limit {
         parents[child] = parent
-        spec levels = levels.with_item_at(child, levels[parent] + 1)
+        spec ranks = ranks.with_item_at(child, ranks[parent] + 1)
         spec depths = depths.with_item_at(child, depth)
         pending.push((child, depth))
       } else {
@@ -200,26 +171,17 @@ fn nest_from_top(nodes: [Node], candidates: [Size?], depth_limit: Depth) -> Layo
     }
   }
 
-  is_in_list = lists.find(nodes, parents)
-  prove every n in 0..nodes.size {
-    is_in_list[n] == (may_be_in_list[n] and parents[n] is not none)
-  } by {
-    prove every length: lists.Length {
-      lists.is_chain(nodes, parents, n, length.cells)
-        == (parents[n] is not none and lists.is_chain(nodes, candidates, n, length.cells))
-    } by {
-      chain_is_nested_whole(nodes, candidates, parents, may_be_in_list, n, length.cells)
-    }
-  }
-
-  Layout { parents, is_in_list, depths: proof_only(Levels { of: depths }) }
+  // The depth limit only takes cells off the front of a list, so the rest of it is still one.
+  is_in_list = List.filled_by(nodes.size, n => may_be_in_list[n] and parents[n] is not none)
+  proof lists_are_the_nested_cells(nodes, candidates, parents, may_be_in_list, is_in_list)
+  Layout { parents, is_in_list, depths: proof_only(depths) }
 }
 
 pub spec fn is_sound(nodes: [Node], layout: Layout) -> Bool {
   are_sole_referrers(nodes, layout.parents)
     and has_no_cycle(layout.parents)
     and lists.are_sound(nodes, layout.parents, layout.is_in_list)
-    and are_depths(nodes, layout.parents, layout.is_in_list, layout.depths.of)
+    and are_depths(nodes, layout.parents, layout.is_in_list, layout.depths)
     and every child, parent in layout.parents {
       if parent is some(subject) {
         is_referenced_once(nodes, child) and refers_to(nodes, subject, child)
@@ -255,17 +217,17 @@ pub spec fn are_sole_referrers(nodes: [Node], parents: [Size?]) -> Bool {
   }
 }
 
-pub spec data Levels { of: List<Int> }
+pub spec data Ranking { ranks: List<Int> }
 
-// If each node can be given a higher level than its parent, then none is inside itself, and going
+// If each node can be given a higher rank than its parent, then none is inside itself, and going
 // from parent to parent always leads to a node that stands at the top level.
 pub spec fn has_no_cycle(parents: [Size?]) -> Bool {
-  any levels: Levels { rises(parents, levels.of) }
+  any ranking: Ranking { rises(parents, ranking.ranks) }
 }
 
-pub spec fn rises(parents: [Size?], levels: [Int]) -> Bool {
-  levels.size == parents.size and every child, parent in parents {
-    if parent is some(above) { above < levels.size and 0 <= levels[above] < levels[child] }
+pub spec fn rises(parents: [Size?], ranks: [Int]) -> Bool {
+  ranks.size == parents.size and every child, parent in parents {
+    if parent is some(above) { above < ranks.size and 0 <= ranks[above] < ranks[child] }
   }
 }
 

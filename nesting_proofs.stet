@@ -2,6 +2,21 @@
 
 part of nesting
 
+spec fn are_candidates(nodes: [Node], candidates: [Size?], may_be_in_list: [Bool]) -> Bool {
+  grouping.is_well_formed(nodes)
+    and are_sole_referrers(nodes, candidates)
+    and lists.are_sound(nodes, candidates, may_be_in_list)
+    and lists.are_just_the_chains(nodes, candidates, may_be_in_list)
+}
+
+spec fn nests_only_candidates(nodes: [Node], candidates: [Size?], parents: [Size?]) -> Bool {
+  parents.size == nodes.size and candidates.size == nodes.size and every child, parent in parents {
+    if parent is some(subject) {
+      candidates[child] == subject and refers_to(nodes, subject, child)
+    }
+  }
+}
+
 // A candidate is only placed after the node that refers to it, and only nested in that node.
 spec fn is_placed_from_top(
   nodes: [Node],
@@ -23,6 +38,30 @@ spec fn is_placed_from_top(
     }
 }
 
+// Each of these nodes has been placed, at the depth that's beside it.
+spec fn are_placed_at(entries: [(Size, Depth)], is_placed: [Bool], depths: [Int]) -> Bool {
+  depths.size == is_placed.size and every entry in entries {
+    entry.0 < is_placed.size and is_placed[entry.0] and depths[entry.0] == entry.1
+  }
+}
+
+// A nested cell whose next cell isn't nested has yet to place it. So in the end there are none.
+spec fn loose_cells_wait(
+  nodes: [Node],
+  parents: [Size?],
+  may_be_in_list: [Bool],
+  is_placed: [Bool],
+  pending: [(Size, Depth)],
+  unfinished: Size?,
+) -> Bool {
+  every cell in 0..nodes.size {
+    if loose_rest(nodes, parents, may_be_in_list, cell) is some(rest) {
+      is_placed.get(rest) == false
+        and (unfinished == cell or any entry in pending { entry.0 == cell })
+    }
+  }
+}
+
 // The next cell of a list, if this cell is nested and that one isn't.
 spec fn loose_rest(nodes: [Node], parents: [Size?], may_be_in_list: [Bool], cell: Int) -> Size? {
   rest = try lists.rest_of(nodes, cell)
@@ -34,6 +73,59 @@ spec fn loose_rest(nodes: [Node], parents: [Size?], may_be_in_list: [Bool], cell
     rest
   } else {
     none
+  }
+}
+
+// A candidate is the next cell of no node but its referrer, and of that one just by an rdf:rest.
+proof fn only_its_cell_leads_to(
+  nodes: [Node],
+  candidates: [Size?],
+  may_be_in_list: [Bool],
+  parent: Size,
+  index: Int,
+) {
+  require are_candidates(nodes, candidates, may_be_in_list)
+  require parent < nodes.size, 0 <= index < nodes[parent].facts.size
+
+  spec fact = nodes[parent].facts[index]
+
+  require candidates[fact.object] is not none
+
+  claim candidates[fact.object] == parent
+  claim every n in 0..nodes.size {
+    if lists.rest_of(nodes, n) == fact.object { n == parent }
+  }
+
+  claim if may_be_in_list[parent] {
+    grouping.has_iri(nodes, fact.predicate, rdf_rest)
+      == (lists.rest_of(nodes, parent) == fact.object)
+  }
+}
+
+proof fn lists_are_the_nested_cells(
+  nodes: [Node],
+  candidates: [Size?],
+  parents: [Size?],
+  may_be_in_list: [Bool],
+  is_in_list: [Bool],
+) {
+  require are_candidates(nodes, candidates, may_be_in_list)
+  require nests_only_candidates(nodes, candidates, parents), is_in_list.size == nodes.size
+  require every n in 0..nodes.size { loose_rest(nodes, parents, may_be_in_list, n) is none }
+  require every n, is_cell in is_in_list {
+    is_cell == (may_be_in_list[n] and parents[n] is not none)
+  }
+
+  claim lists.are_sound(nodes, parents, is_in_list)
+  claim lists.are_just_the_chains(nodes, parents, is_in_list)
+
+  prove every n, is_cell in is_in_list { is_cell == lists.starts_chain(nodes, parents, n) } by {
+    prove every length: lists.Length {
+      lists.is_chain(nodes, parents, n, length.cells)
+        == (parents[n] is not none and lists.is_chain(nodes, candidates, n, length.cells))
+    } by {
+      chain_is_nested_whole(nodes, candidates, parents, may_be_in_list, n, length.cells)
+    }
   }
 }
 

@@ -4,7 +4,7 @@ part outline_proofs
 
 import ./grouping { Node }
 import ./lists { Cell }
-import ./nesting { Layout, Levels }
+import ./nesting { Layout, Ranking }
 import ./reading { Place, Reader, Triple, is_true }
 import ./terms { rdf_nil, rdf_type }
 
@@ -103,7 +103,7 @@ fn Outline.add_facts(edit self, subject: Size, indent: Size) {
   proved require @reader().place == :after_bracket(subject)
     or @reader().place == :before_predicate(subject)
   proved require subject < @nodes.size, not @nodes[subject].facts.is_empty()
-  proved require not @layout.is_in_list[subject], @layout.depths.of[subject] == @reader().outer.size
+  proved require not @layout.is_in_list[subject], @layout.depths[subject] == @reader().outer.size
   spec before = (old self).reader()
   claim @follows_layout(), @reader().place is :after_object(_, _)
   claim @reader().outer == before.outer, @reader().subjects == before.subjects
@@ -179,7 +179,7 @@ fn Outline.add_list(edit self, head: Size, indent: Size) {
       @reader().subjects == before.subjects
     invariant @reader().outer == before.outer + [reading.place_after_object(@nodes, before.place)]
     invariant if _index < cells.size {
-      @layout.is_in_list[next] and @layout.depths.of[next] == before.outer.size + 1
+      @layout.is_in_list[next] and @layout.depths[next] == before.outer.size + 1
     }
 
     invariant every triple: Triple {
@@ -246,7 +246,7 @@ pub spec fn follows(nodes: [Node], layout: Layout, reader: Reader) -> Bool {
   })
     and every one in reader.unnamed {
       is_unnamed(nodes, layout, one.node)
-        and layout.depths.of.get(one.node) == one.depth
+        and layout.depths.get(one.node) == one.depth
         and layout.is_in_list.get(one.node) == one.is_cell
     }
 }

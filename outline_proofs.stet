@@ -62,7 +62,7 @@ spec fn Outline.awaits_object(self, object: Int) -> Bool {
     and not @reader().is_after_word
     and 0 <= object < @nodes.size
     and is_object(@nodes, object)
-    and if @layout.nests(object) { @layout.depths.of.get(object) == @reader().outer.size + 1 }
+    and if @layout.nests(object) { @layout.depths.get(object) == @reader().outer.size + 1 }
 }
 
 spec fn Outline.has_added_object(self, before: Reader, object: Int) -> Bool {
@@ -80,7 +80,7 @@ spec fn Outline.awaits_cell(self, cell: Cell) -> Bool {
     and @reader().place is :before_cell(_, _)
     and lists.describes(@nodes, cell)
     and @layout.is_in_list.get(cell.position) == true
-    and @layout.depths.of.get(cell.position) == @reader().outer.size
+    and @layout.depths.get(cell.position) == @reader().outer.size
 }
 
 // The cell's rdf:rest is still owed, until the next cell or the end of the list.
@@ -118,12 +118,12 @@ proof fn all_are_stated_once(nodes: [Node], layout: Layout, reader: Reader) {
     reader.triples.count_of(triple) == Int(is_true(nodes, triple))
   }
 
-  prove every levels: Levels, triple: Triple {
-    if nesting.rises(layout.parents, levels.of) and is_true(nodes, triple) {
+  prove every ranking: Ranking, triple: Triple {
+    if nesting.rises(layout.parents, ranking.ranks) and is_true(nodes, triple) {
       reader.triples.count_of(triple) == 1
     }
   } by {
-    is_stated_once(nodes, layout, reader, levels.of, triple)
+    is_stated_once(nodes, layout, reader, ranking.ranks, triple)
   }
 }
 
@@ -131,19 +131,19 @@ proof fn is_stated_once(
   nodes: [Node],
   layout: Layout,
   reader: Reader,
-  levels: [Int],
+  ranks: [Int],
   triple: Triple,
 ) {
   require nesting.is_sound(nodes, layout), has_statements_up_to(nodes, layout, reader, nodes.size)
-  require nesting.rises(layout.parents, levels), is_true(nodes, triple)
-  decreases max(levels[triple.subject], 0)
+  require nesting.rises(layout.parents, ranks), is_true(nodes, triple)
+  decreases max(ranks[triple.subject], 0)
   claim reader.triples.count_of(triple) == 1
 
   node = triple.subject
   if layout.parents[node] is some(parent)
       and nodes[parent].facts.first_where(fact => fact.object == node) is some(link) {
     above = Triple { subject: parent, predicate: link.predicate, object: node }
-    is_stated_once(nodes, layout, reader, levels, above)
+    is_stated_once(nodes, layout, reader, ranks, above)
 
     prove every stated in reader.triples { (stated.object == node) == (stated == above) }
   }
