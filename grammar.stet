@@ -93,7 +93,7 @@ pub spec fn has_prefix_characters(text: [u8], is_at_start: Bool) -> Bool {
   if not utf8_whole(text, 0) { return false }
   code = utf8_point(text, 0)
   is_allowed = is_base_character(code)
-    or (not is_at_start and (text[0] is '_' | '0'..='9' | '-' | '.' or is_joiner(code)))
+    or (not is_at_start and (text[0] is '_' | '0'..='9' | '-' | '.' or is_extra_character(code)))
   is_allowed and has_prefix_characters(text[utf8_width(text[0])..], false)
 }
 
@@ -112,7 +112,7 @@ pub spec fn has_local_characters(text: [u8], is_at_start: Bool) -> Bool {
   is_allowed = is_base_character(code)
     or text[0] is '_' | ':' | '0'..='9'
     or (text is ['%', high, low, ..] and is_hex_digit(high) and is_hex_digit(low))
-    or (not is_at_start and (text[0] is '-' | '.' or is_joiner(code)))
+    or (not is_at_start and (text[0] is '-' | '.' or is_extra_character(code)))
   is_allowed and has_local_characters(text[utf8_width(text[0])..], false)
 }
 
@@ -124,7 +124,7 @@ spec fn is_base_character(code: Int) -> Bool {
 }
 
 // What PN_CHARS adds outside ASCII.
-spec fn is_joiner(code: Int) -> Bool { code is 0xb7 | 0x300..=0x36f | 0x203f..=0x2040 }
+spec fn is_extra_character(code: Int) -> Bool { code is 0xb7 | 0x300..=0x36f | 0x203f..=0x2040 }
 
 spec fn is_hex_digit(c: u8) -> Bool { c is '0'..='9' | 'a'..='f' | 'A'..='F' }
 

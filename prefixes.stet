@@ -4,7 +4,7 @@ import ./bases
 import ./grammar
 import ./names
 import ./resolving
-import ./sorted_blocks { Place, SortedBlocks }
+import ./sorted_blocks { Slot, SortedBlocks }
 import ./styles { Prefix, Style }
 import ./terms { is_writable_iri }
 
@@ -43,8 +43,8 @@ pub type Prefixes {
 
 // What a document's IRIs call for.
 pub data Uses {
-  // The places of the style's prefixes that are used.
-  given: Set<Place> = Set(),
+  // The slots of the style's prefixes that are used.
+  given: Set<Slot> = Set(),
   needs_base: Bool = false,
   // How many times the document has a name from each namespace, where the style has no form for it.
   others: Map<Text, Size> = Map(),
@@ -53,8 +53,8 @@ pub data Uses {
 pub fn Uses.add(edit self, iri: Str, count: Size, style: Style) {
   claim if (old self).suit(style) and is_writable_iri(iri) { @suit(style) }
 
-  if styles.find_best(style.by_namespace, iri) is some(place) {
-    @given.add(place)
+  if styles.find_best(style.by_namespace, iri) is some(slot) {
+    @given.add(slot)
   } else if style.base is some(base) and bases.reference(base, iri) is not none {
     @needs_base = true
   } else if style.invents_prefixes and names.split(iri) is some((namespace, _)) {
@@ -78,7 +78,7 @@ pub fn choose(uses: Uses, style: Style) -> Prefixes {
       or is_not_worth_naming(result.names, style, stem_for(namespace), namespace, count)
   }
 
-  given = uses.given.keys().sorted().map(place => copy style.by_namespace.at(place))
+  given = uses.given.keys().sorted().map(slot => copy style.by_namespace.at(slot))
   var chosen = invent(uses.others, style)
   spec invented = chosen
   prove every prefix in given { style.gives(prefix) }
@@ -249,8 +249,8 @@ pub fn Prefixes.spelling(self, iri: Str) -> Text {
   claim if is_writable_iri(iri) { @spells(result, iri) }
 
   // The best of the style's prefixes for each of the document's IRIs is among those that it uses.
-  if styles.find_best(@given, iri) is some(place) {
-    prefix = @given.at(place)
+  if styles.find_best(@given, iri) is some(slot) {
+    prefix = @given.at(slot)
     "{prefix.name}:{iri[prefix.namespace.size..]}"
   } else if @base is some(base) and bases.reference(base, iri) is some(reference) {
     "<{reference}>"

@@ -13,10 +13,10 @@ const mean_block_size = 127
 
 pub trait Keyed { key(self) -> Str }
 
-// Where an item is, until another is added. Places sort as their items do.
-pub data Place { block: Size, offset: Size }
+// Where an item is, until another is added. Slots sort as their items do.
+pub data Slot { block: Size, offset: Size }
 
-pub Place is Ordered
+pub Slot is Ordered
 
 pub type SortedBlocks<T: Keyed + Owned + Equal> {
   blocks: List<List<T>>,
@@ -48,10 +48,10 @@ pub fn SortedBlocks.is_empty(self) -> Bool {
   @dividers.is_empty() and @blocks[0].is_empty()
 }
 
-pub fn SortedBlocks.at(self, place: Place) -> read T {
+pub fn SortedBlocks.at(self, slot: Slot) -> read T {
   claim @items().has(result)
 
-  @blocks[place.block][place.offset]
+  @blocks[slot.block][slot.offset]
 }
 
 pub fn SortedBlocks.get(self, key: Str) -> read T? {
@@ -66,14 +66,14 @@ pub fn SortedBlocks.get(self, key: Str) -> read T? {
 }
 
 // Finds the last item whose key doesn't sort after this one.
-pub inline fn SortedBlocks.find_last_up_to(self, key: [u8]) -> Place? {
-  claim if result is some(last) { @has_place(last) and @at(last).key().bytes <= key }
+pub inline fn SortedBlocks.find_last_up_to(self, key: [u8]) -> Slot? {
+  claim if result is some(last) { @has_slot(last) and @at(last).key().bytes <= key }
   claim every item in @items() {
     if item.key().bytes <= key { result is some(last) and item.key() <= @at(last).key() }
   }
 
-  after = @place_after(key)
-  Place { block: after.block, offset: try Size.of(after.offset - 1) }
+  after = @slot_after(key)
+  Slot { block: after.block, offset: try Size.of(after.offset - 1) }
 }
 
 pub fn SortedBlocks.add(edit self, take item: T) {
@@ -84,7 +84,7 @@ pub fn SortedBlocks.add(edit self, take item: T) {
 
   claim if (old self).is_cut_by_hash() { @is_cut_by_hash() }
 
-  Place { block, offset } = @place_after(item.key())
+  Slot { block, offset } = @slot_after(item.key())
   if begins_block(item.key()) {
     @dividers.insert(block, item.key())
     var rest = @blocks[block].split_off(offset)
@@ -95,9 +95,9 @@ pub fn SortedBlocks.add(edit self, take item: T) {
   }
 }
 
-// Returns the place just after the last item whose key doesn't sort after this one, in that item's
+// Returns the slot just after the last item whose key doesn't sort after this one, in that item's
 // block. So the offset is 0 only if there's no such item.
-inline fn SortedBlocks.place_after(self, key: [u8]) -> Place {
+inline fn SortedBlocks.slot_after(self, key: [u8]) -> Slot {
   claim result.block < @blocks.size, belongs_in(result.block, key, @dividers)
   claim result.offset <= @blocks[result.block].size
   claim every at, item in @blocks[result.block] {
@@ -105,7 +105,7 @@ inline fn SortedBlocks.place_after(self, key: [u8]) -> Place {
   }
 
   block = @dividers.partition_point(divider => divider.bytes <= key)
-  Place { block, offset: @blocks[block].partition_point(item => item.key().bytes <= key) }
+  Slot { block, offset: @blocks[block].partition_point(item => item.key().bytes <= key) }
 }
 
 fn begins_block(key: Str) -> Bool { fnv.hash_32(key) % mean_block_size == 0 }
@@ -122,8 +122,8 @@ pub spec fn SortedBlocks.items(self) -> [T] {
   @blocks.flat_map(block => block)
 }
 
-pub spec fn SortedBlocks.has_place(self, place: Place) -> Bool {
-  place.block < @blocks.size and place.offset < @blocks[place.block].size
+pub spec fn SortedBlocks.has_slot(self, slot: Slot) -> Bool {
+  slot.block < @blocks.size and slot.offset < @blocks[slot.block].size
 }
 
 pub spec fn SortedBlocks.is_cut_by_hash(self) -> Bool {

@@ -26,7 +26,7 @@ test "a search finds what it would in one sorted list" (seed: u64) {
   expect list.is_empty() == model.is_empty()
   for word in words {
     last = model.get(model.partition_point(other => other <= word) - 1)
-    expect list.find_last_up_to(word).map(place => list.at(place).text) == last
+    expect list.find_last_up_to(word).map(slot => list.at(slot).text) == last
     expect list.get(word)?.text == if last == word { last } else { none }
   }
 }

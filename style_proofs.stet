@@ -7,7 +7,7 @@ pub proof fn order_leaves_no_trace(one: Style, other: Style) {
   claim identical(one, other)
 
   sorted_blocks.order_leaves_no_trace(one.by_namespace, other.by_namespace)
-  sorted_blocks.order_leaves_no_trace(one.names, other.names)
+  sorted_blocks.order_leaves_no_trace(one.taken_names, other.taken_names)
 }
 
 proof fn starts_sort_first(prefixes: [Prefix], text: [u8]) {

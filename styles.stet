@@ -5,7 +5,7 @@ part style_proofs
 import ./bases
 import ./grammar
 import ./names
-import ./sorted_blocks { Keyed, Place, SortedBlocks }
+import ./sorted_blocks { Keyed, Slot, SortedBlocks }
 import ./terms
 
 pub type StyleProblem =
@@ -45,19 +45,19 @@ Name is Keyed {
 // Both lists are quick to search and to add to, and keep no trace of the order of the calls.
 pub type Style {
   internal readonly by_namespace: SortedBlocks<Prefix>,
-  names: SortedBlocks<Name>,
+  taken_names: SortedBlocks<Name>,
   internal readonly base: Text?,
   internal readonly invents_prefixes: Bool,
   internal readonly writes_long_strings: Bool,
 }
-  claim @by_namespace.is_cut_by_hash(), @names.is_cut_by_hash()
+  claim @by_namespace.is_cut_by_hash(), @taken_names.is_cut_by_hash()
   claim every prefix in @by_namespace.items() {
     is_good_name(prefix.name)
       and terms.is_writable_iri(prefix.namespace)
-      and @names.items().has(Name { text: prefix.name })
+      and @taken_names.items().has(Name { text: prefix.name })
   }
 
-  claim every name in @names.items() { @reserves(name.text) }
+  claim every name in @taken_names.items() { @reserves(name.text) }
   claim every one in @by_namespace.items() {
     every other in @by_namespace.items() {
       (one.name == other.name) == (one.namespace == other.namespace)
@@ -73,7 +73,7 @@ pub fn Style.new(invents_prefixes: Bool = true, writes_long_strings: Bool = fals
 
   Style {
     by_namespace: SortedBlocks.of([]),
-    names: SortedBlocks.of([]),
+    taken_names: SortedBlocks.of([]),
     base: none,
     invents_prefixes,
     writes_long_strings,
@@ -112,7 +112,7 @@ pub fn Style.add_prefix(edit self, name: Str, namespace: Str) fails StyleProblem
 
   prove is_good_name(name), terms.is_writable_iri(namespace)
   @by_namespace.add(Prefix { name, namespace })
-  @names.add(Name { text: name })
+  @taken_names.add(Name { text: name })
 }
 
 // Sets the IRI that others are written relative to, in place of any earlier one. A refusal changes
@@ -130,14 +130,14 @@ pub fn Style.set_base(edit self, base: Str) fails StyleProblem {
 internal fn Style.has_name(self, name: Str) -> Bool {
   claim result == @reserves(name)
 
-  @names.get(name) is not none
+  @taken_names.get(name) is not none
 }
 
-// Returns the place of the prefix with the longest namespace that fits the IRI. The prefixes are
+// Returns the slot of the prefix with the longest namespace that fits the IRI. The prefixes are
 // sorted by namespace, so of those that begin the IRI, the longest comes last.
-pub fn find_best(prefixes: SortedBlocks<Prefix>, iri: Str) -> Place? {
+pub fn find_best(prefixes: SortedBlocks<Prefix>, iri: Str) -> Slot? {
   claim if result is some(best) {
-    prefixes.has_place(best) and fits(prefixes.at(best).namespace, iri)
+    prefixes.has_slot(best) and fits(prefixes.at(best).namespace, iri)
   }
 
   claim every prefix in prefixes.items() {

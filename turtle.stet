@@ -73,9 +73,9 @@ pub fn Graph.add(edit self, subject: Term, predicate: Str, object: Term) fails P
 
   if triple_problem(subject, predicate, object) is some(problem) { fail problem }
 
-  subject_number = number_of(edit @numbers, subject)
-  predicate_number = number_of(edit @numbers, :iri(predicate))
-  object_number = number_of(edit @numbers, canonical(object))
+  subject_number = intern(edit @numbers, subject)
+  predicate_number = intern(edit @numbers, :iri(predicate))
+  object_number = intern(edit @numbers, canonical(object))
 
   // Older terms keep their numbers, and a new term's number is in none of the older triples.
   prove every term: Term {
@@ -127,7 +127,8 @@ fn Graph.nodes(self) -> List<Node> {
   nodes
 }
 
-fn number_of(edit numbers: Map<Term, Size>, term: Term) -> Size {
+// Returns the term's number, and gives it the next one if it's new.
+fn intern(edit numbers: Map<Term, Size>, term: Term) -> Size {
   next = numbers.size
   numbers.get_or_insert(term, next)
 }
