@@ -3,6 +3,7 @@
 import codec
 import ./grammar
 import ./grouping { Node }
+import ./header
 import ./literals { in_long_quotes, in_quotes }
 import ./outline { Token }
 import ./prefixes { Prefixes, Uses }
@@ -17,13 +18,13 @@ pub fn write(nodes: [Node], tokens: [Token], style: Style) -> Text {
   proved require every node in nodes { can_be_written(node.term) }
   claim is_text_of(result, nodes, tokens, style)
 
-  chosen = prefixes.choose(count_uses(nodes, tokens, style), style)
-  spellings = nodes.map(node => spelling(node.term, chosen, style))
-  var text = chosen.header(), column = 0
-  spec header = text.bytes
+  declared = prefixes.choose(count_uses(nodes, tokens, style), style)
+  spellings = nodes.map(node => spelling(node.term, declared, style))
+  var text = header.write(declared.base, declared.name_by_namespace), column = 0
+  spec declarations = text.bytes
   spec var pieces: List<List<u8>> = []
   for index, token in tokens {
-    invariant pieces.size == index, text.bytes == header + pieces.flat_map(piece => piece)
+    invariant pieces.size == index, text.bytes == declarations + pieces.flat_map(piece => piece)
 
     // Each token so far has been written as it should be.
     invariant every i, piece in pieces { is_piece_for(piece, tokens[i], spellings) }
@@ -63,7 +64,7 @@ pub fn write(nodes: [Node], tokens: [Token], style: Style) -> Text {
     spec pieces = pieces + [piece]
   }
 
-  prove is_made_of(text, Parts { chosen, spellings, header, pieces }, nodes, tokens, style)
+  prove is_made_of(text, Parts { declared, spellings, declarations, pieces }, nodes, tokens, style)
   text
 }
 
@@ -120,16 +121,16 @@ fn spelled_iri(term: Term) -> Str? {
   }
 }
 
-fn spelling(term: Term, chosen: Prefixes, style: Style) -> Text {
-  claim if can_be_written(term) { spells(result, term, chosen, style) }
+fn spelling(term: Term, declared: Prefixes, style: Style) -> Text {
+  claim if can_be_written(term) { spells(result, term, declared, style) }
 
   match term {
-    :iri(iri) => chosen.spelling(iri)
+    :iri(iri) => declared.spelling(iri)
     :blank(label) => "_:{safe_label(label)}"
     :string(text) => quoted(text, style)
     :tagged(text, language) => "{quoted(text, style)}@{language}"
     :typed(text, datatype) if literals.can_be_bare(text, datatype) => text
-    :typed(text, datatype) => "{quoted(text, style)}^^{chosen.spelling(datatype)}"
+    :typed(text, datatype) => "{quoted(text, style)}^^{declared.spelling(datatype)}"
   }
 }
 
@@ -153,10 +154,10 @@ fn safe_label(label: Str) -> Text {
 }
 
 pub spec data Parts {
-  chosen: Prefixes,
+  declared: Prefixes,
   // A node is spelled the same way each time, since a reader takes two labels for two nodes.
   spellings: List<Text>,
-  header: List<u8>,
+  declarations: List<u8>,
   pieces: List<List<u8>>,
 }
 
@@ -166,14 +167,14 @@ pub spec fn is_text_of(text: [u8], nodes: [Node], tokens: [Token], style: Style)
 }
 
 spec fn is_made_of(text: [u8], parts: Parts, nodes: [Node], tokens: [Token], style: Style) -> Bool {
-  text == parts.header + parts.pieces.flat_map(piece => piece)
-    and parts.chosen.are_declared_by(parts.header)
-    and parts.chosen.keep_to(style)
-    and prefixes.are_usable(parts.chosen.names)
-    and (every namespace, _ in parts.chosen.names { is_writable_iri(namespace) })
+  text == parts.declarations + parts.pieces.flat_map(piece => piece)
+    and header.declares(parts.declarations, parts.declared.base, parts.declared.name_by_namespace)
+    and parts.declared.keep_to(style)
+    and header.are_usable(parts.declared.name_by_namespace)
+    and (every namespace, _ in parts.declared.name_by_namespace { is_writable_iri(namespace) })
     and parts.spellings.size == nodes.size
     and (every position, node in nodes {
-      spells(parts.spellings[position], node.term, parts.chosen, style)
+      spells(parts.spellings[position], node.term, parts.declared, style)
     })
     and parts.pieces.size == tokens.size
     and every index, piece in parts.pieces { is_piece_for(piece, tokens[index], parts.spellings) }
@@ -200,9 +201,9 @@ spec fn is_white_space(text: [u8]) -> Bool {
 }
 
 // Whether Turtle's grammar takes the text for this term.
-spec fn spells(text: [u8], term: Term, chosen: Prefixes, style: Style) -> Bool {
+spec fn spells(text: [u8], term: Term, declared: Prefixes, style: Style) -> Bool {
   match term {
-    :iri(iri) => chosen.spells(text, iri)
+    :iri(iri) => declared.spells(text, iri)
     :blank(label) => text is ['_', ':', ..]
       and grammar.is_label(text[2..])
       and label_behind(text[2..]) == label.bytes
@@ -212,7 +213,7 @@ spec fn spells(text: [u8], term: Term, chosen: Prefixes, style: Style) -> Bool {
     :typed(value, datatype) => {
       start = as_string(value, style) + "^^"
       (text == value.bytes and grammar.is_bare_literal(value, datatype))
-        or (start.is_prefix_of(text) and chosen.spells(text[start.size..], datatype))
+        or (start.is_prefix_of(text) and declared.spells(text[start.size..], datatype))
     }
   }
 }
@@ -244,8 +245,8 @@ pub proof fn long_strings_change_no_declaration(
 ) {
   require every node in nodes { can_be_written(node.term) }
   require one.differs_only_in_strings(other)
-  claim if prefixes.choose(count_uses(nodes, tokens, one), one) returns chosen
+  claim if prefixes.choose(count_uses(nodes, tokens, one), one) returns declared
       and prefixes.choose(count_uses(nodes, tokens, other), other) returns same {
-    identical(chosen, same)
+    identical(declared, same)
   }
 }
