@@ -52,8 +52,15 @@ fn unsigned(text: Str) -> Str { text.strip_prefix("+") else text.trim_prefix("-"
 
 fn is_digits(text: Str) -> Bool { not text.is_empty() and text.bytes.all(c => c.is_digit()) }
 
+// Returns the text as a string. Only one that has a line feed gains from being a long string.
+pub fn quoted(text: Str, allows_long: Bool) -> Text {
+  claim result.bytes == as_string(text, allows_long), hides_nothing(result)
+
+  if allows_long and text.has('\n') { long_quoted(text) } else { short_quoted(text) }
+}
+
 // Returns the text in double quotes, on one line.
-pub fn quoted(text: Str) -> Text {
+fn short_quoted(text: Str) -> Text {
   claim result.bytes == in_quotes(text), hides_nothing(result)
 
   var out = `"`, rest = text
@@ -73,7 +80,7 @@ pub fn quoted(text: Str) -> Text {
 }
 
 // Returns the text in triple quotes, with its line feeds and most quotation marks as they are.
-pub fn long_quoted(text: Str) -> Text {
+fn long_quoted(text: Str) -> Text {
   claim result.bytes == in_long_quotes(text), hides_nothing(result)
 
   var out = `"""`, rest = text, bare_quotes = 0
@@ -174,11 +181,16 @@ pub spec fn hides_nothing(written: [u8]) -> Bool {
   }
 }
 
+// A string is long just when that's allowed and its text has a line feed.
+pub spec fn as_string(text: [u8], allows_long: Bool) -> [u8] {
+  if allows_long and text.has('\n') { in_long_quotes(text) } else { in_quotes(text) }
+}
+
 // `string_reads_back` proves that Turtle reads this as the text.
-pub spec fn in_quotes(text: [u8]) -> [u8] { ['"'] + utf8_chars(text).flat_map(escaped) + ['"'] }
+spec fn in_quotes(text: [u8]) -> [u8] { ['"'] + utf8_chars(text).flat_map(escaped) + ['"'] }
 
 // `long_string_reads_back` proves that Turtle reads this as the text.
-pub spec fn in_long_quotes(text: [u8]) -> [u8] { `"""` + long_body(utf8_chars(text), 0) + `"""` }
+spec fn in_long_quotes(text: [u8]) -> [u8] { `"""` + long_body(utf8_chars(text), 0) + `"""` }
 
 // How the rest of a text's characters are written, after this many bare quotation marks in a row.
 spec fn long_body(codes: [Int], bare_quotes: Int) -> [u8] {

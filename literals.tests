@@ -1,4 +1,4 @@
-test quoted {
+test short_quoted {
   ""               => `""`
   "it's 5 € 🐢"    => `"it's 5 € 🐢"`
   `a" . <b> "\`    => `"a\" . <b> \"\\"`

@@ -5,9 +5,12 @@ import ./header { are_usable }
 import ./inventing { is_not_worth_naming, is_shorter_with, stem_for }
 import ./names
 import ./resolving
-import ./sorted_blocks { Slot, SortedBlocks }
+import ./sorted_blocks { SortedBlocks }
 import ./styles { Prefix, Style }
-import ./terms { is_writable_iri }
+import ./grouping { Node }
+import ./outline { Token }
+import ./terms { can_be_written, is_writable_iri }
+import ./usage { Uses }
 
 // What a document declares.
 pub type Prefixes {
@@ -20,27 +23,6 @@ pub type Prefixes {
   claim are_usable(@name_by_namespace)
   claim every prefix in @given.items() { @name_by_namespace.get(prefix.namespace) == prefix.name }
   claim if @base is some(base) { bases.can_be_base(base) }
-
-// What a document's IRIs call for.
-pub data Uses {
-  // The slots of the style's prefixes that are used.
-  given: Set<Slot> = Set(),
-  needs_base: Bool = false,
-  // How many times the document has a name from each namespace, where the style has no form for it.
-  others: Map<Text, Size> = Map(),
-}
-
-pub fn Uses.add(edit self, iri: Str, count: Size, style: Style) {
-  claim if (old self).suit(style) and is_writable_iri(iri) { @suit(style) }
-
-  if styles.find_best(style.by_namespace, iri) is some(slot) {
-    @given.add(slot)
-  } else if style.base is some(base) and bases.reference(base, iri) is not none {
-    @needs_base = true
-  } else if style.invents_prefixes and names.split(iri) is some((namespace, _)) {
-    @others.get_or_insert(namespace, 0) += count
-  }
-}
 
 pub fn choose(uses: Uses, style: Style) -> Prefixes {
   proved require uses.suit(style)
@@ -128,10 +110,17 @@ pub spec fn Prefixes.keep_to(self, style: Style) -> Bool {
   }
 }
 
-pub spec fn Uses.suit(self, style: Style) -> Bool {
-  every namespace, _ in @others {
-    style.invents_prefixes
-      and is_writable_iri(namespace)
-      and every prefix in style.by_namespace.items() { prefix.namespace != namespace }
+// The nodes and the tokens are made without the style, so they're the same for both.
+pub proof fn long_strings_change_no_declaration(
+  nodes: [Node],
+  tokens: [Token],
+  one: Style,
+  other: Style,
+) {
+  require every node in nodes { can_be_written(node.term) }
+  require one.differs_only_in_strings(other)
+  claim if choose(usage.count(nodes, tokens, one), one) returns declared
+      and choose(usage.count(nodes, tokens, other), other) returns same {
+    identical(declared, same)
   }
 }

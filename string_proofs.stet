@@ -66,7 +66,7 @@ proof fn body_reads_back(text: [Int], after: [u8]) {
 
 // Whatever the text holds and whatever follows it, a reader gets that text and stops at its end.
 pub proof fn string_reads_back(text: Str, after: [u8]) {
-  claim if quoted(text) returns written {
+  claim if short_quoted(text) returns written {
     written.bytes.first() == '"'
       and read_string(written.bytes[1..] + after) is some(reading)
       and reading.text == utf8_chars(text)
