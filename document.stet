@@ -6,8 +6,7 @@ import ./outline { Token }
 import ./prefixes { Prefixes }
 import ./spelling
 import ./styles { Style }
-import ./terms { can_be_written, is_writable_iri }
-import ./usage
+import ./terms { can_be_written }
 
 const line_width = 100
 const indentation = "  "
@@ -16,8 +15,7 @@ pub fn write(nodes: [Node], tokens: [Token], style: Style) -> Text {
   proved require every node in nodes { can_be_written(node.term) }
   claim is_text_of(result, nodes, tokens, style)
 
-  declared = prefixes.choose(usage.count(nodes, tokens, style), style)
-  spellings = nodes.map(node => spelling.of_term(node.term, declared, style))
+  (declared, spellings) = spelling.of_nodes(nodes, tokens, style)
   var text = header.write(declared.base, declared.name_by_namespace), column = 0
   spec declarations = text.bytes
   spec var pieces: List<List<u8>> = []
@@ -108,13 +106,7 @@ pub spec fn is_text_of(text: [u8], nodes: [Node], tokens: [Token], style: Style)
 spec fn is_made_of(text: [u8], parts: Parts, nodes: [Node], tokens: [Token], style: Style) -> Bool {
   text == parts.declarations + parts.pieces.flat_map(piece => piece)
     and header.declares(parts.declarations, parts.declared.base, parts.declared.name_by_namespace)
-    and parts.declared.keep_to(style)
-    and header.are_usable(parts.declared.name_by_namespace)
-    and (every namespace, _ in parts.declared.name_by_namespace { is_writable_iri(namespace) })
-    and parts.spellings.size == nodes.size
-    and (every position, node in nodes {
-      spelling.spells(parts.spellings[position], node.term, parts.declared, style)
-    })
+    and spelling.are_spelled(nodes, parts.spellings, parts.declared, style)
     and parts.pieces.size == tokens.size
     and every index, piece in parts.pieces { is_piece_for(piece, tokens[index], parts.spellings) }
 }
