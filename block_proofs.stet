@@ -12,7 +12,6 @@ pub proof fn order_leaves_no_trace<T: Keyed + Owned + Equal>(
   one: SortedBlocks<T>,
   other: SortedBlocks<T>,
 ) {
-  require one.is_cut_by_hash(), other.is_cut_by_hash()
   require every item: T { one.items().has(item) == other.items().has(item) }
   claim identical(one, other)
 

@@ -13,10 +13,8 @@ const mean_block_size = 127
 
 pub trait Keyed { key(self) -> Str }
 
-// Where an item is, until another is added. Slots sort as their items do.
+// Where an item is, until another is added.
 pub data Slot { block: Size, offset: Size }
-
-pub Slot is Ordered
 
 pub type SortedBlocks<T: Keyed + Owned + Equal> {
   blocks: List<List<T>>,
@@ -32,14 +30,18 @@ pub type SortedBlocks<T: Keyed + Owned + Equal> {
     every item in block { belongs_in(at, item.key(), @dividers) }
   }
 
-// Makes a single block, which is as quick to search as several. Start from an empty list if you'll
-// add items.
-pub fn SortedBlocks.of(take sorted: List<T>) -> SortedBlocks<T> {
-  proved require sorted.strictly_sorted(sorts_before)
-  claim identical(result.items(), old sorted)
-  claim if (old sorted).is_empty() { result.is_cut_by_hash() }
+  // It's cut by hash: the dividers are just the keys that should begin a block.
+  claim every divider in @dividers { begins_block(divider) }
+  claim every block in @blocks {
+    every item in block {
+      not begins_block(item.key()) or any divider in @dividers { divider == item.key() }
+    }
+  }
 
-  SortedBlocks { blocks: [sorted], dividers: [] }
+pub fn SortedBlocks.new() -> SortedBlocks<T> {
+  claim result.items().size == 0
+
+  SortedBlocks { blocks: [[]], dividers: [] }
 }
 
 pub fn SortedBlocks.is_empty(self) -> Bool {
@@ -81,8 +83,6 @@ pub fn SortedBlocks.add(edit self, take item: T) {
   claim every other: T {
     @items().has(other) == (other == old item or (old self).items().has(other))
   }
-
-  claim if (old self).is_cut_by_hash() { @is_cut_by_hash() }
 
   Slot { block, offset } = @slot_after(item.key())
   if begins_block(item.key()) {
@@ -126,13 +126,7 @@ pub spec fn SortedBlocks.has_slot(self, slot: Slot) -> Bool {
   slot.block < @blocks.size and slot.offset < @blocks[slot.block].size
 }
 
-pub spec fn SortedBlocks.is_cut_by_hash(self) -> Bool {
-  (every divider in @dividers { begins_block(divider) }) and every item in @items() {
-    not begins_block(item.key()) or any divider in @dividers { divider == item.key() }
-  }
-}
-
-pub spec fn sorts_before<T: Keyed>(one: T, other: T) -> Bool { one.key() < other.key() }
+spec fn sorts_before<T: Keyed>(one: T, other: T) -> Bool { one.key() < other.key() }
 
 spec fn belongs_in(block: Int, key: [u8], dividers: [Text]) -> Bool {
   every at, divider in dividers { (divider.bytes <= key) == (at < block) }

@@ -7,7 +7,7 @@ Word is Keyed {
 }
 
 fn list_of(words: [Text]) -> SortedBlocks<Word> {
-  var list = SortedBlocks<Word>.of([])
+  var list = SortedBlocks<Word>.new()
   for text in words { list.add(Word { text }) }
   list
 }

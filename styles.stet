@@ -50,7 +50,6 @@ pub type Style {
   internal readonly invents_prefixes: Bool,
   internal readonly writes_long_strings: Bool,
 }
-  claim @by_namespace.is_cut_by_hash(), @taken_names.is_cut_by_hash()
   claim every prefix in @by_namespace.items() {
     is_good_name(prefix.name)
       and terms.is_writable_iri(prefix.namespace)
@@ -72,8 +71,8 @@ pub fn Style.new(invents_prefixes: Bool = true, writes_long_strings: Bool = fals
   claim result.writes_long_strings == writes_long_strings
 
   Style {
-    by_namespace: SortedBlocks.of([]),
-    taken_names: SortedBlocks.of([]),
+    by_namespace: SortedBlocks.new(),
+    taken_names: SortedBlocks.new(),
     base: none,
     invents_prefixes,
     writes_long_strings,
