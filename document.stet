@@ -16,6 +16,7 @@ pub fn write(nodes: [Node], tokens: [Token], style: Style) -> Text {
   claim is_text_of(result, nodes, tokens, style)
 
   (declared, spellings) = spelling.of_nodes(nodes, tokens, style)
+  widths = spellings.map(spelled => measure(spelled))
   var text = header.write(declared.base, declared.name_by_namespace), column = 0
   spec declarations = text.bytes
   spec var pieces: List<List<u8>> = []
@@ -27,7 +28,8 @@ pub fn write(nodes: [Node], tokens: [Token], style: Style) -> Text {
 
     spec before = text.bytes
     match token {
-      :gap(_) if column + 1 + unbroken_width(tokens[index + 1..], spellings) <= line_width => {
+      :gap(_)
+          if column + 1 + unbroken_width(tokens[index + 1..], spellings, widths) <= line_width => {
         text.push(' ')
         column += 1
       }
@@ -41,53 +43,52 @@ pub fn write(nodes: [Node], tokens: [Token], style: Style) -> Text {
 
         column = indent * indentation.size
       }
-      :term(position) => {
-        text.add(spellings[position])
-        column = column_after(spellings[position], column)
+      else => {
+        (written, width) = piece_for(token, spellings, widths)
+        text.add(written)
+        column = width.last_line else (column + width.first_line)
       }
-      :mark(mark) => {
-        text.add(mark.text)
-        column += mark.text.size
-      }
-      :open_bracket(_) => {
-        text.push('[')
-        column += 1
-      }
-      :cell(_) => {}
     }
 
-    spec piece = text.bytes[before.size..]
-    spec pieces = pieces + [piece]
+    spec pieces = pieces + [text.bytes[before.size..]]
   }
 
   prove is_made_of(text, Parts { declared, spellings, declarations, pieces }, nodes, tokens, style)
   text
 }
 
-fn column_after(spelled: Str, column: Int) -> Int {
-  last_line = spelled.cut_last('\n').1 else return column + spelled.char_count()
-  last_line.char_count()
+// How many characters a token takes. Only a long string has a last line after its first.
+data Width { first_line: Size, last_line: Size? = none }
+
+fn measure(spelled: Str) -> Width {
+  (first, rest) = spelled.cut('\n')
+  if rest is none { return Width { first_line: spelled.char_count() } }
+  Width { first_line: first.char_count(), last_line: spelled.cut_last('\n').1?.char_count() }
+}
+
+inline fn piece_for(token: Token, spellings: [Text], widths: [Width]) -> (Str, Width) {
+  punctuation: Str = match token {
+    :term(position) => return (spellings[position], widths[position])
+    :mark(mark) => mark.text
+    :open_bracket(_) => "["
+    :cell(_) | :line(_) | :gap(_) => ""
+  }
+
+  (punctuation, Width { first_line: punctuation.size })
 }
 
 // Returns the number of characters up to the next place where a line can end, or a long string
 // ends one.
-fn unbroken_width(tokens: [Token], spellings: [Text]) -> Int {
-  var width = 0
+fn unbroken_width(tokens: [Token], spellings: [Text], widths: [Width]) -> Int {
+  var total = 0
   for token in tokens {
-    match token {
-      :term(position) => {
-        (first_line, rest) = spellings[position].cut('\n')
-        width += first_line.char_count()
-        if rest is not none { break }
-      }
-      :mark(mark) => width += mark.text.size
-      :open_bracket(_) => width += 1
-      :cell(_) => {}
-      :line(_) | :gap(_) => break
-    }
+    if token is :line(_) | :gap(_) { break }
+    width = piece_for(token, spellings, widths).1
+    total += width.first_line
+    if width.last_line is not none { break }
   }
 
-  width
+  total
 }
 
 pub spec data Parts {

@@ -63,8 +63,9 @@ pub fn quoted(text: Str, allows_long: Bool) -> Text {
 fn short_quoted(text: Str) -> Text {
   claim result.bytes == in_quotes(text), hides_nothing(result)
 
-  var out = `"`, rest = text
-  out.reserve(text.size + 1)
+  var out = "", rest = text
+  out.reserve(text.size + 2)
+  out.push('"')
   loop {
     invariant out.bytes + utf8_chars(rest).flat_map(escaped)
       == `"` + utf8_chars(text).flat_map(escaped)
@@ -83,8 +84,9 @@ fn short_quoted(text: Str) -> Text {
 fn long_quoted(text: Str) -> Text {
   claim result.bytes == in_long_quotes(text), hides_nothing(result)
 
-  var out = `"""`, rest = text, bare_quotes = 0
-  out.reserve(text.size + 3)
+  var out = "", rest = text, bare_quotes = 0
+  out.reserve(text.size + 6)
+  out.add(`"""`)
   spec whole = `"""` + long_body(utf8_chars(text), 0)
   loop {
     invariant out.bytes + long_body(utf8_chars(rest), bare_quotes) == whole

@@ -4,7 +4,7 @@ import ./forms { Form }
 import ./grammar
 import ./grouping { Node }
 import ./header
-import ./labels { label_behind, safe_label }
+import ./labels { label_behind, labeled }
 import ./literals { as_string, quoted }
 import ./outline { Token }
 import ./prefixes { Prefixes }
@@ -32,7 +32,7 @@ fn of_term(term: Term, form: Form, declared: Prefixes, style: Style) -> Text {
   allows_long = style.writes_long_strings
   match term {
     :iri(iri) => of_iri(iri, form, declared, style)
-    :blank(label) => "_:{safe_label(label)}"
+    :blank(label) => labeled(label)
     :string(text) => quoted(text, allows_long)
     :tagged(text, language) => "{quoted(text, allows_long)}@{language}"
     :typed(text, datatype) if literals.can_be_bare(text, datatype) => text
