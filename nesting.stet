@@ -158,7 +158,6 @@ fn nest_from_top(
       // All the cells of a list share one pair of parentheses, however long it is.
       is_cell = may_be_in_list[parent] and parents[parent] is not none
       continues_list = is_cell and nodes[fact.predicate].term.is_iri(rdf_rest)
-      proof only_its_cell_leads_to(nodes, candidates, may_be_in_list, parent, _index)
       depth = if continues_list { parent_depth } else { parent_depth + 1 }
       if depth <= depth_limit {
         parents[child] = parent

@@ -76,32 +76,6 @@ spec fn loose_rest(nodes: [Node], parents: [Size?], may_be_in_list: [Bool], cell
   }
 }
 
-// A candidate is the next cell of no node but its referrer, and of that one just by an rdf:rest.
-proof fn only_its_cell_leads_to(
-  nodes: [Node],
-  candidates: [Size?],
-  may_be_in_list: [Bool],
-  parent: Size,
-  index: Int,
-) {
-  require are_candidates(nodes, candidates, may_be_in_list)
-  require parent < nodes.size, 0 <= index < nodes[parent].facts.size
-
-  spec fact = nodes[parent].facts[index]
-
-  require candidates[fact.object] is not none
-
-  claim candidates[fact.object] == parent
-  claim every n in 0..nodes.size {
-    if lists.rest_of(nodes, n) == fact.object { n == parent }
-  }
-
-  claim if may_be_in_list[parent] {
-    grouping.has_iri(nodes, fact.predicate, rdf_rest)
-      == (lists.rest_of(nodes, parent) == fact.object)
-  }
-}
-
 proof fn lists_are_the_nested_cells(
   nodes: [Node],
   candidates: [Size?],

@@ -44,6 +44,7 @@ pub fn choose(uses: Uses, style: Style) -> Prefixes {
       _rest.has(done) or has_given(name_by_namespace, done, style)
     }
 
+    // No invented name is replaced, since its namespace is never one of the style's.
     invariant every namespace, name in invented { name_by_namespace.get(namespace) == name }
     invariant every namespace, name in name_by_namespace {
       invented.get(namespace) == name or style.gives(Prefix { name, namespace })
